@@ -1,0 +1,32 @@
+# Notes
+
+## Open questions
+- **Are "days before expiry" calendar days or trading days?** They're taken as calendar days, since
+  the files don't say which future days will trade. A deadline on a weekend or a holiday rolls on
+  the trading day before it.
+- **What if the last contract's file runs past its deadline?** There's nothing to roll to, so the
+  series keeps that contract to its last row, and the calendar says so.
+- **Is one day of higher volume enough?** It's taken to be, however thin the trading. A tie isn't.
+- **Is "another rule" only another number of days?** The title says "or", so the volume half can
+  also be turned off. The deadline can't.
+
+## Rules that must always hold
+1. My series never rolls to a contract that expires earlier than the one it holds.
+2. No roll comes later than my number of days before the held contract's expiry, and none that's due
+   is left out.
+3. A roll comes on the first day that the next contract's volume overtakes, or else on the last day
+   that the deadline allows.
+4. Each day of my series comes from exactly one contract.
+5. The adjustment at a roll is the gap between the two closes on that day, so day-to-day changes
+   within a contract match my files exactly.
+6. My contract files are never changed.
+
+## Other rules
+- A roll needs a day on which both contracts have a row. If there's none by the deadline, no series
+  is written.
+- Each roll is to the contract that expires next. Several can fall on one day.
+- A deadline counts once any file of the root has reached it. Until then the contract is still held.
+- The series starts with the first contract that has a row on or before its deadline.
+- A day on which the held contract has no row is left out, and never filled from another contract.
+- A root is refused if one of its files has no rows, a date twice, two expiries, a row after its
+  expiry or a negative volume, or if two of its files expire on the same day.
