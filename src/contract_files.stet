@@ -1,0 +1,68 @@
+// What a contract's file is called, and what it holds.
+import csv
+import time { Date }
+import ./contracts { Bar, BadContract, Contract, Price, Volume }
+
+pub data FileName { root: Text, contract: Text }
+
+// The letters that exchanges use for January to December.
+const month_codes = ascii_set("FGHJKMNQUVXZ")
+const digits = ascii_set("0123456789")
+
+// Hidden files don't count, since editors and file systems leave them beside the real ones.
+pub fn is_csv(file_name: Str) -> Bool {
+  file_name.lower_ascii().ends_with(".csv") and not file_name.starts_with(".")
+}
+
+// Reads a name such as crude_2026H.csv, or an exchange's symbol such as CLH26.csv.
+pub fn parse_name(file_name: Str) -> FileName? {
+  if not is_csv(file_name) { return none }
+  (contract, _) = file_name.cut_last('.')
+  (before, after) = contract.cut_last('_')
+  root = if after is none { try root_of_symbol(contract) } else { before }
+  if root.is_blank() { none } else { FileName { root, contract } }
+}
+
+fn root_of_symbol(symbol: Str) -> Str? {
+  month_at = try symbol.bytes.find_last_where(byte => not digits.has(byte))
+  has_year = month_at < symbol.size - 1
+  if has_year and month_codes.has(symbol[month_at].upper_ascii()) {
+    symbol[..month_at]
+  } else {
+    none
+  }
+}
+
+data Row {
+  date: Date,
+  open: Price,
+  high: Price,
+  low: Price,
+  close: Price,
+  volume: Volume,
+  expiry: Date,
+}
+
+Row is csv.Csv
+
+pub data ExpiryChanges { line: Int }
+
+ExpiryChanges is Shown {
+  fn text(self) -> Text { "expiry: differs from the first row's, on line {@line}" }
+}
+
+pub fn parse_contract(name: Str, text: Str) -> Contract {
+  var reader = csv.named_reader(text, ',')
+  reader.rename_columns(column => column.trim().lower_ascii())
+
+  var bars = List<Bar>(), first_expiry: Date? = none
+  while reader.next() {
+    Row { date, open, high, low, close, volume, expiry } =
+      reader.decode<Row>(csv.RecordOptions { trim_cells: true })
+    if first_expiry is none { first_expiry = expiry }
+    if first_expiry != expiry { fail ExpiryChanges { line: reader.line } }
+    bars.push(Bar { date, open, high, low, close, volume })
+  }
+
+  Contract(name, first_expiry else fail BadContract.no_rows, bars)
+}

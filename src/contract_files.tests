@@ -1,0 +1,61 @@
+import ./samples { day }
+
+fn root(file_name: Str) -> Text? { parse_name(file_name)?.root }
+
+expect parse_name("crude_2026H.csv") == FileName { root: "crude", contract: "crude_2026H" }
+expect root("natural_gas_2026-03.CSV") == "natural_gas"
+expect root("café_H26.csv") == "café"
+expect root("CLH26.csv") == "CL"
+expect root("6ez2026.csv") == "6e"
+expect root(each("notes.csv", "CLH.csv", "CLA26.csv", "H26.csv", "2026.csv", "é26.csv")) is none
+expect root(each("_H26.csv", "._crude_H26.csv", "crude_H26.txt", "crude_H26", "")) is none
+
+const header = "date,open,high,low,close,volume,expiry\n"
+
+fn problem(text: Str) -> Text {
+  _ = parse_contract("H", text) catch e { return "{e}" }
+  "none"
+}
+
+test "columns are found by name, in any order and case, among others" {
+  text = "\u{feff}Expiry, Date,Close,Low,High,Open,Volume,Open Interest\r\n"
+    + "2026-01-20, 2026-01-02,-37.63,-40.32,17.85,17.73,247947,n/a\r\n"
+    + "2026-01-20, 2026-01-01,0.00390625,1,2,3,0,n/a\r\n"
+  contract = parse_contract("K", text)
+  expect contract.expiry == day(20)
+  expect contract.bars == [
+    Bar { date: day(1), open: 3, high: 2, low: 1, close: 0.00390625, volume: 0 },
+    Bar { date: day(2), open: 17.73, high: 17.85, low: -40.32, close: -37.63, volume: 247947 },
+  ]
+}
+
+test "a bad file is refused with the reason" {
+  row = "2026-01-01,1,1,1,1,5,2026-01-20\n"
+  expect problem(header + row) == "none"
+  expect problem(each("", header)) == "it has no rows"
+  expect problem(header + row + row) == "it has two rows for 2026-01-01"
+  expect problem(header + row + "2026-01-02,1,1,1,1,5,2026-01-21\n")
+    == "expiry: differs from the first row's, on line 3"
+  expect problem(header + "2026-01-01,1,1,1,1,-5,2026-01-20\n")
+    == "volume: can't be negative, on line 2"
+  expect problem(header + "2026-02-30,1,1,1,1,5,2026-03-20\n")
+    == "date: must be a date, such as 2026-01-02, on line 2"
+  expect problem(header + "2026-01-01,1,1,1,,5,2026-03-20\n")
+    == "close: is empty, but must be a number with at most 8 decimal places, on line 2"
+  expect problem("date,close\n2026-01-01,1\n")
+    == "open: there's no column with this name, on line 2"
+}
+
+test "a price is never rounded" {
+  expect problem(header + "2026-01-01,1,1,1,0.123456789,5,2026-01-20\n")
+    == "close: must be a number with at most 8 decimal places, on line 2"
+}
+
+test "a damaged file or an odd name never crashes the reader" (at: u8, new_byte: u8?, name: Text) {
+  var text =
+    concat([header, "2026-01-01,1,2,0.5,1.5,5,2026-01-20\n2026-01-02,1,1,1,1,5,2026-01-20"])
+  index = Int(at) % text.size
+  if new_byte is some(byte) { text[index] = byte } else { text.truncate(index) }
+  expect not problem(text.utf8_lossy()).is_empty()
+  if root("{name}.csv") is some(found) { expect name.starts_with(found) }
+}
