@@ -1,8 +1,11 @@
 // The raw data: daily bars, contracts, and the contracts of one market in order of expiry.
 import time { Date }
 
-// Eight places hold the smallest ticks in use, such as 1/256. A price can be negative.
-pub type Price = Decimal(8)
+// Eight places hold the smallest ticks in use, such as 1/256.
+pub type Amount = Decimal(8)
+
+// A price can be negative. Its range leaves room in an Amount for the gap between any two.
+pub type Price = Amount where -10_000_000_000 <= it <= 10_000_000_000
 pub type Volume = Int where it >= 0, "can't be negative"
 
 pub data Bar { date: Date, open: Price, high: Price, low: Price, close: Price, volume: Volume }
@@ -73,3 +76,6 @@ pub fn Market.new(take contracts: List<Contract>) -> Market {
 
   Market { contracts }
 }
+
+// The latest day in any of the files, or none if there are no files.
+pub fn Market.last_day(self) -> Date? { @contracts.map(contract => contract.last_day()).max() }

@@ -1,6 +1,6 @@
 // Short ways to write test data. A day is a number, and day 1 is 2026-01-01.
 import time { Date }
-import ./contracts { Bar, Contract, Price, Volume }
+import ./contracts { Amount, Bar, Contract, Price, Volume }
 
 pub fn day(number: Int) -> Date {
   Date.of(2025, 12, 31)?.plus_days(number) else panic("the day is in range")
@@ -18,5 +18,5 @@ pub fn contract(
   base: Price = 0,
   volume: Volume = 0,
 ) -> Contract {
-  Contract(name, day(expiry), days.map(number => bar(number, base + Price(number), volume)))
+  Contract(name, day(expiry), days.map(number => bar(number, base + Amount(number), volume)))
 }

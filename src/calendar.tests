@@ -1,0 +1,71 @@
+import ./samples { bar, contract, day }
+
+fn by_volume(days: Size) -> Rule { Rule { days, uses_volume: true } }
+
+// A contract that trades on days 1, 2, 3 and so on, with these volumes.
+fn trading(name: Str, expiry: Int, volumes: [Size]) -> Contract {
+  Contract(name, day(expiry), List.filled_by(volumes.size, at => bar(at + 1, 50, volumes[at])))
+}
+
+// The day and the reason of each roll.
+fn rolls(contracts: List<Contract>, rule: Rule) -> List<(Int, Reason)> {
+  plan(Market(contracts), rule).rolls
+    .map(roll => (time.days_between(day(0), roll.date), roll.reason))
+}
+
+test "volume or the deadline, whichever comes first" {
+  pair: List<Contract> = [
+    trading("H", 10, [9, 9, 5, 4, 3, 2]),
+    trading("J", 40, [1, 2, 5, 6, 7, 8]),
+  ]
+  expect rolls(pair, by_volume(0)) == [(4, :volume)]  // Day 3 is a tie.
+  expect rolls(pair, by_volume(6)) == [(4, :volume)]
+  expect rolls(pair, by_volume(7)) == [(3, :deadline)]
+  expect rolls(pair, Rule { days: 5, uses_volume: false }) == [(5, :deadline)]
+}
+
+test "a roll records both closes" {
+  market = Market([contract("H", 5, [1, 2, 3], base: 70), contract("J", 9, [2, 3], base: 68.5)])
+  expect plan(market, by_volume(3)).rolls
+    == [Roll { date: day(2), from: 0, to: 1, old_close: 72, new_close: 70.5, reason: :deadline }]
+}
+
+test "it doesn't roll back when the volume does" {
+  pair: List<Contract> = [trading("H", 10, [9, 1, 9, 9]), trading("J", 40, [5, 5, 5, 5])]
+  expect rolls(pair, by_volume(0)) == [(2, :volume)]
+}
+
+test "a deadline on a day that either contract misses rolls earlier" {
+  every_day = [1, 2, 3, 4, 5, 6]
+  expect rolls([contract("H", 9, [1, 2, 5]), contract("J", 40, every_day)], by_volume(5))
+    == [(2, :deadline)]
+  expect rolls([contract("H", 9, every_day), contract("J", 40, [1, 3, 5])], by_volume(5))
+    == [(3, :deadline)]
+}
+
+test "the end of the data isn't a deadline" {
+  pair: List<Contract> = [contract("H", 9, [1, 2, 3]), contract("J", 40, [1, 2, 3])]
+  expect rolls(pair, by_volume(5)) == []
+  expect rolls(pair, by_volume(6)) == [(3, :deadline)]
+}
+
+test "a month that hardly trades is passed through in a day" {
+  months: List<Contract> = [
+    trading("G", 5, [9, 9, 9, 9]),
+    trading("H", 30, [1, 1, 1, 1]),
+    trading("J", 60, [5, 5, 5, 5]),
+  ]
+  expect rolls(months, by_volume(2)) == [(3, :deadline), (3, :volume)]
+}
+
+test "a contract that's already past its deadline isn't the first" {
+  market = Market([contract("H", 4, [2, 3]), contract("J", 40, [2, 3])])
+  expect plan(market, by_volume(3)) == Calendar { first: 1, rolls: [] }
+  expect plan(market, by_volume(39)) fails :no_start
+  expect plan(Market([]), by_volume(0)) fails :no_start
+}
+
+test "with no shared day in time, it fails and doesn't roll late" {
+  market = Market([contract("H", 9, [1, 2, 5]), contract("J", 40, [5, 6])])
+  expect plan(market, by_volume(5)) fails :no_shared_day("H", "J")
+}
