@@ -1,0 +1,70 @@
+// Joins a market's contracts into one back-adjusted series.
+import time { Date }
+import ./calendar { Calendar }
+import ./contracts { Amount, Bar, Contract, Market, Price }
+
+// The days that come from one contract, with `adjustment` already added to their prices. A contract
+// that's passed through in a day has none.
+pub data Leg { contract: Text, adjustment: Price, bars: List<Bar> }
+
+pub data OutOfRange {}
+
+OutOfRange is Shown {
+  fn text(self) -> Text { "an adjusted price would be beyond 10,000,000,000" }
+}
+
+fn add(price: Price, amount: Amount) -> Price { Price.of(price + amount) else fail OutOfRange {} }
+
+fn shifted(bar: Bar, adjustment: Price) -> Bar {
+  Bar {
+    ..bar,
+    open: add(bar.open, adjustment),
+    high: add(bar.high, adjustment),
+    low: add(bar.low, adjustment),
+    close: add(bar.close, adjustment),
+  }
+}
+
+// A roll happens at the close, so its day belongs to the contract that's being left.
+fn is_in_leg(calendar: Calendar, leg: Size, date: Date) -> Bool {
+  has_begun = leg == 0 or date > calendar.rolls[leg - 1].date
+  has_begun and (leg == calendar.rolls.size or date <= calendar.rolls[leg].date)
+}
+
+fn make_leg(contract: Contract, calendar: Calendar, leg: Size, adjustment: Price) -> Leg {
+  held = contract.bars.filter(bar => is_in_leg(calendar, leg, bar.date))
+  Leg { contract: contract.name, adjustment, bars: held.map(bar => shifted(bar, adjustment)) }
+}
+
+// Returns one adjustment for each leg: the sum of the gaps at all later rolls.
+fn adjustments(calendar: Calendar) -> List<Price> {
+  var sums = List<Price>.filled(calendar.rolls.size + 1, 0)
+  for at, roll in reverse calendar.rolls { sums[at] = add(sums[at + 1], roll.gap()) }
+  sums
+}
+
+// Returns the legs, oldest first. The newest keeps its raw prices.
+pub fn back_adjust(market: Market, calendar: Calendar) -> List<Leg> {
+  var legs = List<Leg>()
+  for leg, adjustment in adjustments(calendar) {
+    legs.push(make_leg(market.contracts[calendar.first + leg], calendar, leg, adjustment))
+  }
+
+  legs
+}
+
+// Returns the days after the series' start that some file has, but the held contract's doesn't.
+pub fn days_left_out(market: Market, calendar: Calendar, legs: [Leg]) -> List<Date> {
+  start = market.contracts[calendar.first].first_day()
+  var seen = Set.of(legs.flat_map(leg => leg.bars.map(bar => bar.date))), left_out = List<Date>()
+  for contract in market.contracts {
+    for bar in contract.bars {
+      if bar.date > start and not seen.has(bar.date) {
+        seen.add(bar.date)
+        left_out.push(bar.date)
+      }
+    }
+  }
+
+  left_out.sorted()
+}
