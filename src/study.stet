@@ -1,0 +1,124 @@
+// One root rolled by one rule, and the texts that show it.
+import csv
+import time
+import unicode
+import ./calendar { Calendar, Rule }
+import ./contracts { Amount, Market }
+import ./series { Leg }
+
+pub type Study {
+  pub readonly root: Text,
+  pub readonly rule: Rule,
+  pub readonly market: Market,
+  pub readonly calendar: Calendar,
+  pub readonly legs: List<Leg>,
+}
+
+pub fn Study.new(root: Str, rule: Rule, take market: Market) -> Study {
+  planned = calendar.plan(market, rule)
+  legs = series.back_adjust(market, planned)
+  Study { root, rule, market, calendar: planned, legs }
+}
+
+// Each rule has its own file, so that a rerun doesn't replace the series that it's compared with.
+pub fn Study.file_name(self) -> Text {
+  "{@root}-{@rule.days}d{if @rule.uses_volume { "" } else { "-expiry-only" }}.csv"
+}
+
+pub fn Study.day_count(self) -> Int { @legs.sum(leg => leg.bars.size) }
+
+pub fn Study.series_csv(self) -> Text {
+  var writer = csv.Writer.for_programs(',', line_ending: :lf)
+  writer.write_row(["date", "open", "high", "low", "close", "volume", "contract", "adjustment"])
+  for leg in @legs {
+    for bar in leg.bars {
+      writer.write_cell("{bar.date}")
+      for price in [bar.open, bar.high, bar.low, bar.close] { writer.write_cell(shortest(price)) }
+      writer.write_cell("{bar.volume}")
+      writer.write_cell(leg.contract)
+      writer.write_cell(shortest(leg.adjustment))
+      writer.end_row()
+    }
+  }
+
+  writer.take_text()
+}
+
+pub fn describe(rule: Rule) -> Text {
+  deadline = "{rule.days.with_noun("day", "days")} before expiry"
+  if rule.uses_volume { "on volume crossover or {deadline}" } else { "{deadline}, ignoring volume" }
+}
+
+pub fn Study.calendar_text(self) -> Text {
+  var text = "{@root}, rolled {describe(@rule)}\n"
+  text.add(if @calendar.rolls.is_empty() { "There are no rolls.\n" } else { @roll_table() })
+  for note in @notes() { text.add("Note: {note}.\n") }
+  text
+}
+
+fn Study.roll_table(self) -> Text {
+  places = @close_places()
+  var rows: List<List<Text>> = [
+    ["date", "from", "to", "reason", "days left", "old close", "new close", "gap"],
+  ]
+  for roll in @calendar.rolls {
+    held = @market.contracts[roll.from]
+    rows.push([
+      "{roll.date}",
+      held.name,
+      @market.contracts[roll.to].name,
+      roll.reason.name,
+      "{time.days_between(roll.date, held.expiry)}",
+      fixed(roll.old_close, places),
+      fixed(roll.new_close, places),
+      signed(roll.gap(), places),
+    ])
+  }
+
+  unicode.format_table(rows, [:left, :left, :left, :left, :right, :right, :right, :right])
+}
+
+// Says where the series isn't what the analyst would expect from the rule alone.
+fn Study.notes(self) -> List<Text> {
+  var notes = List<Text>()
+  for skipped in @market.contracts[..@calendar.first] {
+    notes.push("{skipped.name} isn't used, since its rows all come after its deadline")
+  }
+
+  last = @market.contracts[@calendar.last()]
+  if not @rule.may_hold(last, last.last_day()) {
+    notes.push("{last.name} is held past its deadline, since there's no later contract")
+  }
+
+  left_out = series.days_left_out(@market, @calendar, @legs)
+  if left_out.first() is some(first) {
+    count = left_out.size.with_noun("day is", "days are")
+    notes.push("{count} left out because the held contract has no row, first on {first}")
+  }
+
+  notes
+}
+
+// The fewest decimal places that show every close in the calendar exactly.
+pub fn Study.close_places(self) -> Size {
+  @calendar.rolls.map(roll => max(places_of(roll.old_close), places_of(roll.new_close))).max()
+    else 0
+}
+
+fn shortest(amount: Amount) -> Text { amount.text().without_trailing_zeros() }
+
+fn places_of(amount: Amount) -> Size {
+  text = shortest(amount)
+  text.cut('.').1?.size else 0
+}
+
+// Pads the amount with zeros to at least this many places. It never rounds.
+fn fixed(amount: Amount, places: Size) -> Text {
+  has = places_of(amount)
+  point = if has == 0 and places > 0 { "." } else { "" }
+  "{shortest(amount)}{point}{"0".repeat(max(places - has, 0))}"
+}
+
+pub fn signed(amount: Amount, places: Size) -> Text {
+  "{if amount > 0 { "+" } else { "" }}{fixed(amount, places)}"
+}
