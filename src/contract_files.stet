@@ -20,7 +20,7 @@ pub fn parse_name(file_name: Str) -> FileName? {
   (contract, _) = file_name.cut_last('.')
   (before, after) = contract.cut_last('_')
   root = if after is none { try root_of_symbol(contract) } else { before }
-  if root.is_blank() { none } else { FileName { root, contract } }
+  if root.is_blank() { none } else { FileName { root: root.trim(), contract } }
 }
 
 fn root_of_symbol(symbol: Str) -> Str? {

@@ -1,0 +1,9 @@
+fn request(root: Str, days: Size, uses_volume: Bool = true) -> Request {
+  Request { root, rule: Rule { days, uses_volume } }
+}
+
+expect parse("roll crude 5") == :roll(request("crude", 5))
+expect parse("  roll  crude  0  expiry-only ") == :roll(request("crude", 0, false))
+expect parse("roll sp 500 10") == :roll(request("sp 500", 10))
+expect parse(each("roll", "roll 5", "roll crude", "roll crude expiry-only")) fails Refusal { .. }
+expect parse("roll crude {each("-1", "1.5", "5d", "99999999999999999999")}") fails Refusal { .. }

@@ -1,0 +1,50 @@
+// The analyst's folder of contract files, and the folder that series are written to.
+import io
+import ./commands { Refusal }
+import ./contract_files
+import ./contracts { Contract, Market }
+import ./study { Study }
+
+pub data Folders { data: Path, out: Path }
+
+// Returns each root with its number of files, in order of name. The folder is listed on every call,
+// so that files which arrive during a session are seen.
+pub fn Folders.roots(self) -> Map<Text, Int> {
+  var roots = Map<Text, Int>()
+  for file in io.list_names(@data) {
+    if contract_files.parse_name(file) is some(name) { roots.increment(name.root) }
+  }
+
+  roots
+}
+
+// Returns the CSV files whose names give no root.
+pub fn Folders.misnamed_files(self) -> List<Text> {
+  io.list_names(@data)
+    .filter(file => contract_files.is_csv(file) and contract_files.parse_name(file) is none)
+}
+
+pub fn Folders.read_market(self, root: Str) -> Market {
+  var found = List<Contract>()
+  for file in io.list_names(@data) {
+    name = contract_files.parse_name(file) else continue
+    if name.root != root { continue }
+    text = io.read_text("{@data}/{file}")
+    contract = contract_files.parse_contract(name.contract, text) catch e {
+      fail Refusal { message: "{file}: {e}" }
+    }
+
+    found.push(contract)
+  }
+
+  if found.is_empty() { fail Refusal { message: "there are no files for {root}" } }
+  Market(found)
+}
+
+// Returns the path that it wrote.
+pub fn Folders.save_series(self, result: Study) -> Path {
+  io.make_folders(@out)
+  path: Path = "{@out}/{result.file_name()}"
+  io.save(path, result.series_csv())
+  path
+}
