@@ -3,7 +3,7 @@ import ./calendar { Rule }
 
 pub data Request { root: Text, rule: Rule }
 
-pub type Command = roll(Request) | help | quit
+pub type Command = find(Text) | roll(Request) | help | quit
 
 // A command that can't be done, with the reason in the analyst's words.
 pub data Refusal { message: Text }
@@ -13,6 +13,8 @@ Refusal is Shown {
 }
 
 pub const help_text = """
+  LETTERS          show the roots that match, then pick one and a rule
+  find [LETTERS]   the same, for letters that spell a command, or for every root
   roll ROOT RULE   print the root's roll calendar, and write its series
   help             show this
   quit             leave
@@ -38,6 +40,11 @@ fn split_rule(text: Str) -> (Str, Rule)? {
 
 fn usage(form: Str) -> Refusal { Refusal { message: "write it as {form}" } }
 
+pub fn parse_rule(text: Str) -> Rule {
+  if split_rule(text) is some((rest, rule)) and rest.is_empty() { return rule }
+  fail Refusal { message: "a rule is a number of days, as in 5 or 5 {expiry_only}" }
+}
+
 fn parse_roll(arguments: Str) -> Request {
   if split_rule(arguments) is some((root, rule)) and not root.is_empty() {
     return Request { root, rule }
@@ -50,9 +57,10 @@ pub fn parse(line: Str) -> Command {
   (word, rest) = line.trim().cut(' ')
   arguments = (rest else "").trim()
   match word {
+    "find" => :find(arguments)
     "roll" => :roll(parse_roll(arguments))
     "help" | "?" => :help
     "quit" | "exit" => :quit
-    else => fail Refusal { message: "there's no such command; type help" }
+    else => :find(line.trim())
   }
 }

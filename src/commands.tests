@@ -7,3 +7,10 @@ expect parse("  roll  crude  0  expiry-only ") == :roll(request("crude", 0, fals
 expect parse("roll sp 500 10") == :roll(request("sp 500", 10))
 expect parse(each("roll", "roll 5", "roll crude", "roll crude expiry-only")) fails Refusal { .. }
 expect parse("roll crude {each("-1", "1.5", "5d", "99999999999999999999")}") fails Refusal { .. }
+
+expect parse(" nat gas ") == :find("nat gas")
+expect parse("find roll") == :find("roll")
+expect parse("find") == :find("")
+
+expect parse_rule(" 7 expiry-only") == Rule { days: 7, uses_volume: false }
+expect parse_rule(each("", "soon", "crude 5", "5 5", "expiry-only")) fails Refusal { .. }

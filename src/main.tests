@@ -56,6 +56,38 @@ test "roll prints the calendar and writes the series" with scenarios {
   })
 }
 
+const root_question = "1  crude  2 contracts\nWhich root? [1]\n"
+const rule_question = "How many days before expiry? Add expiry-only to ignore volume. [5]\n"
+
+test "a few letters lead to a root, and then to a rule" with scenarios {
+  with_tool(() => {
+    expect session(each("crd\n1\n5\n", "CRD\n\n\n", "find\ncrude\n5\n"))
+      == CommandResult { stdout: root_question + rule_question + five_day_output }
+    expect session("roll crd 5\n1\n") == CommandResult { stdout: root_question + five_day_output }
+  })
+}
+
+test "the best match is first, and another can be picked" with scenarios {
+  with_tool(() => {
+    write_file("data/brent_crude_H26.csv", march)
+    write_file("data/corn_H26.csv", march)
+    shown = session("crd\n2\n3 expiry-only\n").stdout
+    expect shown.starts_with("1  crude        2 contracts\n2  brent_crude  1 contract\nWhich")
+    expect shown.ends_with("Wrote 4 days to continuous/brent_crude-3d-expiry-only.csv\n")
+  })
+}
+
+test "without a good answer, nothing is written" with scenarios {
+  with_tool(() => {
+    expect session("xyz\n").stderr == "error: no root matches \"xyz\"; find lists them all\n"
+    expect session("crd\n2\n").stderr == "error: \"2\" isn't in the list\n"
+    expect session("crd\n1\n").stderr == "error: the input ended before an answer\n"
+    expect session("crd\n1\n-5\n").stderr
+      == "error: a rule is a number of days, as in 5 or 5 expiry-only\n"
+    expect read_file("continuous/crude-5d.csv") is none
+  })
+}
+
 test "a command that fails doesn't end the session, but quit does" with scenarios {
   with_tool(() => {
     expect session("roll crude 99\n\nroll crude 5\nquit\nhelp\n") == CommandResult {

@@ -1,9 +1,14 @@
 // Reads commands and carries them out.
 import io
 import printf
+import unicode
+import ./calendar { Rule }
 import ./commands { Refusal, Request }
 import ./folders { Folders }
+import ./search
 import ./study { Study }
+
+const usual_rule = "5"
 
 pub type Session { folders: Folders, input: io.Reader }
 
@@ -30,12 +35,53 @@ pub fn Session.run(edit self) -> Bool {
 // Returns false if the session is over.
 fn Session.obey(edit self, line: Str) -> Bool {
   match commands.parse(line) {
-    :roll(request) => @roll(request)
+    :find(letters) => {
+      root = @pick_root(letters)
+      @roll(Request { root, rule: @choose_rule() })
+    }
+    :roll(request) => {
+      is_exact = @folders.roots().has(request.root)
+      root = if is_exact { request.root } else { @pick_root(request.root) }
+      @roll(Request { ..request, root })
+    }
     :help => print(commands.help_text)
     :quit => return false
   }
 
   true
+}
+
+// Returns the answer, or `default` if it's blank.
+fn Session.ask(edit self, question: Str, default: Str) -> Text {
+  print("{question} [{default}]")
+  bytes = @input.read_line() else fail Refusal { message: "the input ended before an answer" }
+  answer = bytes.utf8_lossy()
+  if answer.is_blank() { default } else { answer.trim() }
+}
+
+fn Session.pick_root(edit self, letters: Str) -> Text {
+  roots = @folders.roots()
+  matches = search.best_roots(roots.keys(), letters)
+  if matches.is_empty() {
+    fail Refusal { message: "no root matches \"{letters}\"; find lists them all" }
+  }
+
+  var rows = List<List<Text>>()
+  for at, root in matches {
+    count = roots.get(root) else panic("a match is one of the roots")
+    rows.push(["{at + 1}", root, count.with_noun("contract", "contracts")])
+  }
+
+  print(unicode.format_table(rows, [:right]))
+  answer = @ask("Which root?", "1")
+  if answer.to_int() is some(number) and 1 <= number <= matches.size { return matches[number - 1] }
+  matches.first_where(root => root == answer)
+    else fail Refusal { message: "\"{answer}\" isn't in the list" }
+}
+
+fn Session.choose_rule(edit self) -> Rule {
+  question = "How many days before expiry? Add expiry-only to ignore volume."
+  commands.parse_rule(@ask(question, usual_rule))
 }
 
 fn Session.roll(self, request: Request) {
