@@ -3,7 +3,13 @@ import ./calendar { Rule }
 
 pub data Request { root: Text, rule: Rule }
 
-pub type Command = find(Text) | roll(Request) | help | quit
+pub type Command =
+  | find(Text)
+  | roll(Request)
+  | history
+  | rerun(number: Size, rule: Rule?)
+  | help
+  | quit
 
 // A command that can't be done, with the reason in the analyst's words.
 pub data Refusal { message: Text }
@@ -16,6 +22,8 @@ pub const help_text = """
   LETTERS          show the roots that match, then pick one and a rule
   find [LETTERS]   the same, for letters that spell a command, or for every root
   roll ROOT RULE   print the root's roll calendar, and write its series
+  history          list earlier commands, with their numbers
+  rerun N [RULE]   do roll command N again, with another rule if one is given
   help             show this
   quit             leave
   A RULE is a number of calendar days before expiry. "5" rolls then, or on volume crossover if that
@@ -35,7 +43,7 @@ fn split_rule(text: Str) -> (Str, Rule)? {
   (before, last) = split_last_word(text)
   uses_volume = last != expiry_only
   (rest, days) = if uses_volume { (before, last) } else { split_last_word(before) }
-  (rest, Rule { days: try Size.of(try days.parse_digits(10)), uses_volume })
+  (rest, Rule { days: try parse_number(days), uses_volume })
 }
 
 fn usage(form: Str) -> Refusal { Refusal { message: "write it as {form}" } }
@@ -53,14 +61,35 @@ fn parse_roll(arguments: Str) -> Request {
   fail usage("roll ROOT DAYS, or roll ROOT DAYS {expiry_only}")
 }
 
+fn parse_number(word: Str) -> Size? { Size.of(try word.parse_digits(10)) }
+
+fn parse_rerun(arguments: Str) -> Command {
+  (first, rest) = arguments.cut(' ')
+  number = parse_number(first) else fail usage("rerun N, or rerun N RULE")
+  :rerun(number, if rest is some(rule) { parse_rule(rule) } else { none })
+}
+
 pub fn parse(line: Str) -> Command {
   (word, rest) = line.trim().cut(' ')
   arguments = (rest else "").trim()
   match word {
     "find" => :find(arguments)
     "roll" => :roll(parse_roll(arguments))
+    "history" => :history
+    "rerun" => parse_rerun(arguments)
     "help" | "?" => :help
     "quit" | "exit" => :quit
     else => :find(line.trim())
   }
+}
+
+// The command that makes this request, as the history keeps it.
+pub fn Request.line(self) -> Text {
+  "roll {@root} {@rule.days}{if @rule.uses_volume { "" } else { " {expiry_only}" }}"
+}
+
+// Returns none if the line isn't a well-formed roll command.
+pub fn as_request(line: Str) -> Request? {
+  command = parse(line) catch Refusal(_) { return none }
+  if command is :roll(request) { request } else { none }
 }

@@ -14,3 +14,13 @@ expect parse("find") == :find("")
 
 expect parse_rule(" 7 expiry-only") == Rule { days: 7, uses_volume: false }
 expect parse_rule(each("", "soon", "crude 5", "5 5", "expiry-only")) fails Refusal { .. }
+
+expect parse("rerun 3") == :rerun(3, none)
+expect parse("rerun 3  10 expiry-only") == :rerun(3, Rule { days: 10, uses_volume: false })
+expect parse(each("rerun", "rerun x", "rerun -1", "rerun 3 soon")) fails Refusal { .. }
+
+test "a request in the history reads back the same" (root: Text, rule: Rule) {
+  // A root is what's left of a file's name once it's trimmed, and is never blank.
+  original = Request { root: if root.is_blank() { "5 expiry-only" } else { root.trim() }, rule }
+  expect as_request(original.line()) == original
+}

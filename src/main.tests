@@ -22,6 +22,7 @@ fn with_tool(scene: fn()) {
   scenarios.run(
     main,
     autostart: false,
+    settings: ["HOME=/home/ann"],
     files: [("data/crude_H26.csv", march), ("data/crude_J26.csv", april)],
     scene,
   )
@@ -129,6 +130,53 @@ test "it doesn't start without contracts, or if it would write among them" with 
   })
 }
 
+const history_file = "/home/ann/.local/state/rollcal/history"
+
+test "history has each roll in full, and lasts from one session to the next" with scenarios {
+  with_tool(() => {
+    _ = session("crd\n1\n5\nroll crude 5\nroll crude soon\nhelp\nroll crd 8 expiry-only\n1\nquit\n")
+    expect session("history\n") == CommandResult {
+      stdout: "1  roll crude 5\n2  roll crude soon\n3  roll crude 8 expiry-only\n",
+    }
+  })
+}
+
+test "rerun does a roll again, with the same rule or another" with scenarios {
+  with_tool(() => {
+    write_file(history_file, "roll crude 8 expiry-only\nxyz\n")
+    expect session("rerun 1 5\n") == CommandResult { stdout: five_day_output }
+    expect session("rerun 1\n").stdout.ends_with("continuous/crude-8d-expiry-only.csv\n")
+    expect session("rerun 2\nrerun 0\nrerun 99\n").stderr == """
+      error: command 2 isn't a roll
+      error: history has no command 0
+      error: history has no command 99
+
+      """
+  })
+}
+
+test "a history that can't be saved is kept for the session" with scenarios {
+  with_tool(() => {
+    write_file("/home/ann/.local", "a file in the place of a folder")
+    result = session("roll crude 5\nhistory\n")
+    expect result.exit_code == 0 and result.stdout == five_day_output + "1  roll crude 5\n"
+    expect result.stderr.starts_with("warning: history won't be saved: ")
+  })
+}
+
+test "two sessions at once lose neither a series nor a command" with scenarios {
+  with_tool(() => {
+    first = scenarios.start_command("data", piped_input: "roll crude 5\nroll crude 6\n")
+    second = scenarios.start_command("data", piped_input: "roll crude 7\nroll crude 5\n")
+    expect first.wait_for_exit(1m) == 0 and second.wait_for_exit(1m) == 0
+    expect read_file("continuous/crude-5d.csv") == five_day_series
+    saved = read_file(history_file) else panic("there's a history")
+    expect saved.lines().sorted().join(",") == "roll crude 5,roll crude 5,roll crude 6,roll crude 7"
+  })
+}
+
 test "whatever fails, a series is whole or missing" with scenarios {
-  with_tool(() => scenarios.check_all_or_nothing("data", input: "roll crude 5\n"))
+  with_tool(() => scenarios.check_all_or_nothing("data", input: "roll crude 5\n", ignored_files: [
+    history_file,
+  ]))
 }

@@ -3,16 +3,23 @@ import io
 import printf
 import unicode
 import ./calendar { Rule }
-import ./commands { Refusal, Request }
+import ./commands { Command, Refusal, Request }
 import ./folders { Folders }
+import ./history { History }
 import ./search
 import ./study { Study }
 
 const usual_rule = "5"
 
-pub type Session { folders: Folders, input: io.Reader }
+pub type Session { folders: Folders, history: History, input: io.Reader }
 
-pub fn Session.new(take folders: Folders) -> Session { Session { folders, input: io.stdin() } }
+// A command with nothing left to ask or look up. However a roll was reached, the history gets it in
+// full, so that it can be recalled and given another rule.
+type Action = roll(Request) | history | help | quit
+
+pub fn Session.new(take folders: Folders) -> Session {
+  Session { folders, history: History.load(), input: io.stdin() }
+}
 
 // Runs until `quit` or the end of the input, and returns whether every command succeeded.
 pub fn Session.run(edit self) -> Bool {
@@ -20,7 +27,7 @@ pub fn Session.run(edit self) -> Bool {
   while @input.read_line() is some(bytes) {
     line = bytes.utf8_lossy()
     if line.is_blank() { continue }
-    goes_on = @obey(line) catch e {
+    goes_on = @obey(line.trim()) catch e {
       io.print_error("error: {e}")
       all_succeeded = false
       true
@@ -34,21 +41,41 @@ pub fn Session.run(edit self) -> Bool {
 
 // Returns false if the session is over.
 fn Session.obey(edit self, line: Str) -> Bool {
-  match commands.parse(line) {
-    :find(letters) => {
-      root = @pick_root(letters)
-      @roll(Request { root, rule: @choose_rule() })
-    }
+  command = @complete(commands.parse(line)) catch e {
+    @history.add(line)  // The analyst may want to recall it and mend it.
+    fail e
+  }
+
+  match command {
     :roll(request) => {
-      is_exact = @folders.roots().has(request.root)
-      root = if is_exact { request.root } else { @pick_root(request.root) }
-      @roll(Request { ..request, root })
+      @history.add(request.line())
+      @roll(request)
     }
+    :history => print(@history.listing())
     :help => print(commands.help_text)
     :quit => return false
   }
 
   true
+}
+
+// Asks for whatever the command leaves open.
+fn Session.complete(edit self, command: Command) -> Action {
+  match command {
+    :find(letters) => {
+      root = @pick_root(letters)
+      :roll(Request { root, rule: @choose_rule() })
+    }
+    :roll(request) if @folders.roots().has(request.root) => :roll(request)
+    :roll(request) => :roll(Request { ..request, root: @pick_root(request.root) })
+    :rerun(number, rule) => {
+      earlier = @history.request(number)
+      :roll(Request { ..earlier, rule: rule else earlier.rule })
+    }
+    :history => :history
+    :help => :help
+    :quit => :quit
+  }
 }
 
 // Returns the answer, or `default` if it's blank.

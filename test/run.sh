@@ -1,6 +1,7 @@
 #!/bin/sh
 # Tests the output and exit codes of the built program, $PROGRAM. It runs in an empty folder.
 set -eu
+export XDG_STATE_HOME="$PWD/state"
 
 # Runs a command, saves what it prints in the files out and err, and checks its exit code.
 expect_exit() {
@@ -49,6 +50,9 @@ cp data/crude_H26.csv original
 ln -s ../data/crude_H26.csv continuous/crude-4d.csv
 echo 'roll crude 4' | expect_exit 1 "$PROGRAM" data
 diff original data/crude_H26.csv
+
+echo history | expect_exit 0 "$PROGRAM" data
+expect_text out '2  roll crude 4'
 
 expect_exit 2 "$PROGRAM" missing
 expect_text err 'no such file or folder'
