@@ -8,6 +8,7 @@ pub type Command =
   | roll(Request)
   | history
   | rerun(number: Size, rule: Rule?)
+  | compare(numbers: (Size, Size)?)
   | help
   | quit
 
@@ -24,6 +25,7 @@ pub const help_text = """
   roll ROOT RULE   print the root's roll calendar, and write its series
   history          list earlier commands, with their numbers
   rerun N [RULE]   do roll command N again, with another rule if one is given
+  compare [N M]    compare the calendars of the last two rules for a root, or of commands N and M
   help             show this
   quit             leave
   A RULE is a number of calendar days before expiry. "5" rolls then, or on volume crossover if that
@@ -69,6 +71,14 @@ fn parse_rerun(arguments: Str) -> Command {
   :rerun(number, if rest is some(rule) { parse_rule(rule) } else { none })
 }
 
+fn parse_compare(arguments: Str) -> Command {
+  match arguments.words().map(word => parse_number(word)) {
+    [] => :compare(none)
+    [some(first), some(second)] => :compare((first, second))
+    else => fail usage("compare, or compare N M")
+  }
+}
+
 pub fn parse(line: Str) -> Command {
   (word, rest) = line.trim().cut(' ')
   arguments = (rest else "").trim()
@@ -77,6 +87,7 @@ pub fn parse(line: Str) -> Command {
     "roll" => :roll(parse_roll(arguments))
     "history" => :history
     "rerun" => parse_rerun(arguments)
+    "compare" => parse_compare(arguments)
     "help" | "?" => :help
     "quit" | "exit" => :quit
     else => :find(line.trim())

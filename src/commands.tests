@@ -19,6 +19,10 @@ expect parse("rerun 3") == :rerun(3, none)
 expect parse("rerun 3  10 expiry-only") == :rerun(3, Rule { days: 10, uses_volume: false })
 expect parse(each("rerun", "rerun x", "rerun -1", "rerun 3 soon")) fails Refusal { .. }
 
+expect parse("compare") == :compare(none)
+expect parse("compare 4  2") == :compare((4, 2))
+expect parse(each("compare 1", "compare 1 x", "compare 1 2 3")) fails Refusal { .. }
+
 test "a request in the history reads back the same" (root: Text, rule: Rule) {
   // A root is what's left of a file's name once it's trimmed, and is never blank.
   original = Request { root: if root.is_blank() { "5 expiry-only" } else { root.trim() }, rule }

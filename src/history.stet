@@ -50,3 +50,8 @@ pub fn History.request(self, number: Size) -> Request {
   line = @entries.get(number - 1) else fail Refusal { message: "history has no command {number}" }
   commands.as_request(line) else fail Refusal { message: "command {number} isn't a roll" }
 }
+
+// Returns the roll commands, oldest first.
+pub fn History.requests(self) -> List<Request> {
+  @entries.filter_map(line => commands.as_request(line))
+}

@@ -155,6 +155,32 @@ test "rerun does a roll again, with the same rule or another" with scenarios {
   })
 }
 
+const five_against_eight = """
+  A: crude, rolled on volume crossover or 5 days before expiry
+  B: crude, rolled on volume crossover or 8 days before expiry
+  from       to         date A      reason    gap  date B      reason      gap  B - A
+  crude_H26  crude_J26  2026-02-13  volume  +1.75  2026-02-12  deadline  +1.25    -1d
+  They differ on 1 of 1 roll.
+
+  """
+
+test "compare takes the last two rules that worked, or two numbers" with scenarios {
+  with_tool(() => {
+    write_file("data/corn_H26.csv", march)
+    _ = session("roll crude 5\nroll crude 99\nroll crude 8\nroll corn 3\nrerun 3\n")
+    expect session(each("compare\n", "compare 1 3\n"))
+      == CommandResult { stdout: five_against_eight }
+    expect session("compare 1 4\n").stderr == "error: crude and corn are different roots\n"
+  })
+}
+
+test "compare needs two rules" with scenarios {
+  with_tool(() => {
+    expect session("compare\nroll crude 5\ncompare\n").stderr
+      == "error: there's no roll to compare yet\nerror: roll crude with another rule first\n"
+  })
+}
+
 test "a history that can't be saved is kept for the session" with scenarios {
   with_tool(() => {
     write_file("/home/ann/.local", "a file in the place of a folder")

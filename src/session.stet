@@ -4,6 +4,8 @@ import printf
 import unicode
 import ./calendar { Rule }
 import ./commands { Command, Refusal, Request }
+import ./comparison
+import ./contracts { Market }
 import ./folders { Folders }
 import ./history { History }
 import ./search
@@ -15,7 +17,7 @@ pub type Session { folders: Folders, history: History, input: io.Reader }
 
 // A command with nothing left to ask or look up. However a roll was reached, the history gets it in
 // full, so that it can be recalled and given another rule.
-type Action = roll(Request) | history | help | quit
+type Action = roll(Request) | compare(numbers: (Size, Size)?) | history | help | quit
 
 pub fn Session.new(take folders: Folders) -> Session {
   Session { folders, history: History.load(), input: io.stdin() }
@@ -51,6 +53,12 @@ fn Session.obey(edit self, line: Str) -> Bool {
       @history.add(request.line())
       @roll(request)
     }
+    :compare(numbers) => {
+      @history.add(line)
+      print(
+        if numbers is some((first, second)) { @compare(first, second) } else { @compare_latest() }
+      )
+    }
     :history => print(@history.listing())
     :help => print(commands.help_text)
     :quit => return false
@@ -72,6 +80,7 @@ fn Session.complete(edit self, command: Command) -> Action {
       earlier = @history.request(number)
       :roll(Request { ..earlier, rule: rule else earlier.rule })
     }
+    :compare(numbers) => :compare(numbers)
     :history => :history
     :help => :help
     :quit => :quit
@@ -116,6 +125,36 @@ fn Session.roll(self, request: Request) {
   path = @folders.save_series(result)
   print(result.calendar_text())
   print("Wrote {result.day_count().with_noun("day", "days")} to {path}")
+}
+
+fn Session.compare(self, first: Size, second: Size) -> Text {
+  a = @history.request(first)
+  b = @history.request(second)
+  if a.root != b.root {
+    fail Refusal { message: "{a.root} and {b.root} are different roots" }
+  }
+
+  comparison.compare(a.root, @folders.read_market(a.root), a.rule, b.rule)
+}
+
+// Compares the latest roll with the last other rule that was tried on its root. The history also
+// has rolls that failed, so a rule that gives no calendar is passed over.
+fn Session.compare_latest(self) -> Text {
+  requests = @history.requests()
+  latest = requests.last() else fail Refusal { message: "there's no roll to compare yet" }
+  market = @folders.read_market(latest.root)
+  earlier = requests.last_where(request => {
+    request.root == latest.root
+      and request.rule != latest.rule
+      and has_calendar(market, request.rule)
+  }) else fail Refusal { message: "roll {latest.root} with another rule first" }
+
+  comparison.compare(latest.root, market, earlier.rule, latest.rule)
+}
+
+fn has_calendar(market: Market, rule: Rule) -> Bool {
+  _ = calendar.plan(market, rule) catch calendar.NoCalendar(_) { return false }
+  true
 }
 
 // File names come from vendors, so they aren't trusted to be safe for a terminal.

@@ -2,17 +2,11 @@
 import csv
 import time
 import unicode
-import ./calendar { Calendar, Rule }
+import ./calendar { Calendar, Roll, Rule }
 import ./contracts { Amount, Market }
 import ./series { Leg }
 
-pub type Study {
-  pub readonly root: Text,
-  pub readonly rule: Rule,
-  pub readonly market: Market,
-  pub readonly calendar: Calendar,
-  pub readonly legs: List<Leg>,
-}
+pub type Study { root: Text, rule: Rule, market: Market, calendar: Calendar, legs: List<Leg> }
 
 pub fn Study.new(root: Str, rule: Rule, take market: Market) -> Study {
   planned = calendar.plan(market, rule)
@@ -57,7 +51,7 @@ pub fn Study.calendar_text(self) -> Text {
 }
 
 fn Study.roll_table(self) -> Text {
-  places = @close_places()
+  places = close_places(@calendar.rolls)
   var rows: List<List<Text>> = [
     ["date", "from", "to", "reason", "days left", "old close", "new close", "gap"],
   ]
@@ -99,10 +93,9 @@ fn Study.notes(self) -> List<Text> {
   notes
 }
 
-// The fewest decimal places that show every close in the calendar exactly.
-pub fn Study.close_places(self) -> Size {
-  @calendar.rolls.map(roll => max(places_of(roll.old_close), places_of(roll.new_close))).max()
-    else 0
+// The fewest decimal places that show every close at these rolls exactly.
+pub fn close_places(rolls: [Roll]) -> Size {
+  rolls.map(roll => max(places_of(roll.old_close), places_of(roll.new_close))).max() else 0
 }
 
 fn shortest(amount: Amount) -> Text { amount.text().without_trailing_zeros() }
