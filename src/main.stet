@@ -1,6 +1,7 @@
 // rollcal FOLDER [--out FOLDER]
 //
-// Exits with 1 if a command failed, and with 2 if it couldn't start or read its input.
+// Exits with 1 if a command from a pipe or a file failed, and with 2 if it couldn't start or read
+// its input.
 import cli
 import io
 import system

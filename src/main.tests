@@ -1,5 +1,5 @@
 // These tests run the real main on a simulated machine.
-import server/scenarios { CommandResult, read_file, run_command, write_file }
+import server/scenarios { CommandResult, HostProcess, read_file, run_command, write_file }
 
 const march = """
   date,open,high,low,close,volume,expiry
@@ -198,6 +198,53 @@ test "two sessions at once lose neither a series nor a command" with scenarios {
     expect read_file("continuous/crude-5d.csv") == five_day_series
     saved = read_file(history_file) else panic("there's a history")
     expect saved.lines().sorted().join(",") == "roll crude 5,roll crude 5,roll crude 6,roll crude 7"
+  })
+}
+
+fn start_at_terminal() -> HostProcess { scenarios.start_command("data", has_terminal: true) }
+
+// Types the keys, and waits for the text to be shown after that.
+fn press(process: HostProcess, keys: Str, expected: Str) {
+  before = process.terminal_output().size
+  process.type_text(keys)
+  expect scenarios.becomes_true(5s, () => process.terminal_output()[before..].contains(expected))
+}
+
+test "at a terminal, Up recalls a picked roll in full, to be given another rule" with scenarios {
+  with_tool(() => {
+    process = start_at_terminal()
+    press(process, "crd\r", "Which root?")
+    press(process, "\r", "How many days")
+    press(process, "5\r", "crude-5d.csv")
+    press(process, "\u{1b}[A\u{7f}8\r", "crude-8d.csv")
+    press(process, "compare\r", "They differ on 1 of 1 roll.")
+    process.type_text("\u{4}")
+    expect process.wait_for_exit(5s) == 0
+    expect read_file(history_file) == "roll crude 5\nroll crude 8\ncompare\n"
+  })
+}
+
+test "Ctrl-C leaves a question, and a paste can hold several commands" with scenarios {
+  with_tool(() => {
+    process = start_at_terminal()
+    press(process, "crd\r", "Which root?")
+    press(process, "\u{3}", ">")
+    press(process, "\u{1b}[200~roll crude 5\nroll crude 8\u{1b}[201~\r", "crude-8d.csv")
+    expect read_file("continuous/crude-5d.csv") == five_day_series
+    expect not process.terminal_output().contains("error")
+    press(process, "xyz\r", "error: no root matches")
+    process.type_text("quit\r")
+    expect process.wait_for_exit(5s) == 0
+  })
+}
+
+test "SIGTERM ends a session that's waiting for an answer" with scenarios {
+  with_tool(() => {
+    process = start_at_terminal()
+    press(process, "crd\r", "Which root?")
+    scenarios.wait(100ms)
+    process.signal(:term)
+    expect process.wait_for_exit(1s) == 143
   })
 }
 

@@ -8,37 +8,49 @@ import ./comparison
 import ./contracts { Market }
 import ./folders { Folders }
 import ./history { History }
+import ./line_input { LineInput }
 import ./search
 import ./study { Study }
 
 const usual_rule = "5"
 
-pub type Session { folders: Folders, history: History, input: io.Reader }
+pub type Session { folders: Folders, history: History, input: LineInput }
+
+// The analyst pressed Ctrl-C at a question.
+data Canceled {}
 
 // A command with nothing left to ask or look up. However a roll was reached, the history gets it in
 // full, so that it can be recalled and given another rule.
 type Action = roll(Request) | compare(numbers: (Size, Size)?) | history | help | quit
 
 pub fn Session.new(take folders: Folders) -> Session {
-  Session { folders, history: History.load(), input: io.stdin() }
+  Session { folders, history: History.load(), input: LineInput() }
 }
 
-// Runs until `quit` or the end of the input, and returns whether every command succeeded.
+// Runs until `quit` or the end of the input. Returns false if a script's command failed. At a
+// terminal, the analyst has seen each error already.
 pub fn Session.run(edit self) -> Bool {
-  var all_succeeded = true
-  while @input.read_line() is some(bytes) {
-    line = bytes.utf8_lossy()
+  if @input.is_terminal { print("Type a few letters of a root, or help.") }
+  var has_failed = false
+  loop {
+    line = match @input.read("> ", @history.entries) {
+      :text(typed) => typed
+      :interrupted => continue
+      :eof => break
+    }
+
     if line.is_blank() { continue }
     goes_on = @obey(line.trim()) catch e {
+      if e is Canceled(_) { continue }
       io.print_error("error: {e}")
-      all_succeeded = false
-      true
+      has_failed = true
+      continue
     }
 
     if not goes_on { break }
   }
 
-  all_succeeded
+  @input.is_terminal or not has_failed
 }
 
 // Returns false if the session is over.
@@ -90,9 +102,11 @@ fn Session.complete(edit self, command: Command) -> Action {
 // Returns the answer, or `default` if it's blank.
 fn Session.ask(edit self, question: Str, default: Str) -> Text {
   print("{question} [{default}]")
-  bytes = @input.read_line() else fail Refusal { message: "the input ended before an answer" }
-  answer = bytes.utf8_lossy()
-  if answer.is_blank() { default } else { answer.trim() }
+  match @input.read("? ", []) {
+    :text(answer) => if answer.is_blank() { default } else { answer.trim() }
+    :interrupted => fail Canceled {}
+    :eof => fail Refusal { message: "the input ended before an answer" }
+  }
 }
 
 fn Session.pick_root(edit self, letters: Str) -> Text {
