@@ -1,4 +1,5 @@
 // These tests run the real main on a simulated machine.
+import exec { Script }
 import server/scenarios { CommandResult, HostProcess, read_file, run_command, write_file }
 
 const march = """
@@ -201,6 +202,9 @@ test "two sessions at once lose neither a series nor a command" with scenarios {
   })
 }
 
+// A pager that reads what it's given, and shows nothing.
+fn quiet_pager() -> Script { Script { steps: [:read_to_end] } }
+
 fn start_at_terminal() -> HostProcess { scenarios.start_command("data", has_terminal: true) }
 
 // Types the keys, and waits for the text to be shown after that.
@@ -212,20 +216,22 @@ fn press(process: HostProcess, keys: Str, expected: Str) {
 
 test "at a terminal, Up recalls a picked roll in full, to be given another rule" with scenarios {
   with_tool(() => {
+    Exec.register("sh", quiet_pager())
     process = start_at_terminal()
     press(process, "crd\r", "Which root?")
     press(process, "\r", "How many days")
     press(process, "5\r", "crude-5d.csv")
     press(process, "\u{1b}[A\u{7f}8\r", "crude-8d.csv")
-    press(process, "compare\r", "They differ on 1 of 1 roll.")
-    process.type_text("\u{4}")
+    process.type_text("compare\r\u{4}")
     expect process.wait_for_exit(5s) == 0
+    expect Exec.stdin_of(2) == five_against_eight.bytes
     expect read_file(history_file) == "roll crude 5\nroll crude 8\ncompare\n"
   })
 }
 
 test "Ctrl-C leaves a question, and a paste can hold several commands" with scenarios {
   with_tool(() => {
+    Exec.register("sh", quiet_pager())
     process = start_at_terminal()
     press(process, "crd\r", "Which root?")
     press(process, "\u{3}", ">")

@@ -1,6 +1,5 @@
 // Reads commands and carries them out.
 import io
-import printf
 import unicode
 import ./calendar { Rule }
 import ./commands { Command, Refusal, Request }
@@ -9,6 +8,7 @@ import ./contracts { Market }
 import ./folders { Folders }
 import ./history { History }
 import ./line_input { LineInput }
+import ./output { page, print }
 import ./search
 import ./study { Study }
 
@@ -67,11 +67,11 @@ fn Session.obey(edit self, line: Str) -> Bool {
     }
     :compare(numbers) => {
       @history.add(line)
-      print(
+      page(
         if numbers is some((first, second)) { @compare(first, second) } else { @compare_latest() }
       )
     }
-    :history => print(@history.listing())
+    :history => page(@history.listing())
     :help => print(commands.help_text)
     :quit => return false
   }
@@ -137,7 +137,7 @@ fn Session.choose_rule(edit self) -> Rule {
 fn Session.roll(self, request: Request) {
   result = Study(request.root, request.rule, @folders.read_market(request.root))
   path = @folders.save_series(result)
-  print(result.calendar_text())
+  page(result.calendar_text())
   print("Wrote {result.day_count().with_noun("day", "days")} to {path}")
 }
 
@@ -169,9 +169,4 @@ fn Session.compare_latest(self) -> Text {
 fn has_calendar(market: Market, rule: Rule) -> Bool {
   _ = calendar.plan(market, rule) catch calendar.NoCalendar(_) { return false }
   true
-}
-
-// File names come from vendors, so they aren't trusted to be safe for a terminal.
-fn print(text: Str) {
-  for line in text.lines() { Console.print(printf.replace_control_chars(line)) }
 }
