@@ -45,6 +45,10 @@ SameExpiry is Shown {
 
 // The bars can be in any order.
 pub fn Contract.new(name: Str, expiry: Date, take bars: List<Bar>) -> Contract {
+  claim if succeeds {
+    result.expiry == expiry and is_permutation(result.bars, old bars)
+  }
+
   bars.sort_by(bar => bar.date)
   last = bars.last() else fail BadContract.no_rows
   if last.date > expiry { fail BadContract.row_after_expiry(last.date) }
@@ -59,12 +63,19 @@ pub fn Contract.first_day(self) -> Date { @bars[0].date }
 pub fn Contract.last_day(self) -> Date { @bars[@bars.size - 1].date }
 
 pub fn Contract.bar_on(self, date: Date) -> Bar? {
+  claim if result is some(found) { found.date == date and @bars.has(found) }
+  claim every bar in @bars {
+    if bar.date == date { result == bar }
+  }
+
   bar = try @bars.get(@bars.partition_point(each => each.date < date))
   if bar.date == date { bar } else { none }
 }
 
 // The contracts can be in any order.
 pub fn Market.new(take contracts: List<Contract>) -> Market {
+  claim if succeeds { is_permutation(result.contracts, old contracts) }
+
   contracts.sort_by(contract => contract.expiry)
   for i in 1..contracts.size {
     first = contracts[i - 1]
@@ -78,4 +89,13 @@ pub fn Market.new(take contracts: List<Contract>) -> Market {
 }
 
 // The latest day in any of the files, or none if there are no files.
-pub fn Market.last_day(self) -> Date? { @contracts.map(contract => contract.last_day()).max() }
+pub fn Market.last_day(self) -> Date? {
+  claim (result is none) == @contracts.is_empty()
+  claim if result is some(end) {
+    @contracts.any(contract => contract.last_day() == end) and every contract in @contracts {
+      every bar in contract.bars { bar.date <= end }
+    }
+  }
+
+  @contracts.map(contract => contract.last_day()).max()
+}
