@@ -1,6 +1,8 @@
 // Decides when to roll from each contract to the next.
+part calendar_rules
+
 import time { Date }
-import ./contracts { Amount, Contract, Market, Price }
+import ./contracts { Amount, Bar, Contract, Market, Price }
 
 // Roll `days` calendar days before expiry, or on a volume crossover if that's used and comes first.
 pub data Rule { days: Size, uses_volume: Bool }
@@ -50,11 +52,35 @@ fn Rule.is_due(self, contract: Contract, date: Date) -> Bool {
 // none if the data ends before the rule calls for one.
 fn find_roll(market: Market, rule: Rule, from: Size, since: Date, data_end: Date) -> Roll? {
   require from + 1 < market.contracts.size
+  proved require market.last_day() == data_end
+  claim if succeeds and result is some(roll) {
+    roll.from == from and is_sound(market, rule, roll) and is_first_due(market, rule, since, roll)
+  }
+
+  claim if succeeds and result is none { is_not_yet_due(market, rule, from, since) }
+  claim if fails { has_no_chance(market, rule, from, since) }
 
   held = market.contracts[from]
   next = market.contracts[from + 1]
   var latest: Roll? = none
-  for bar in held.bars {
+  for at, bar in held.bars {
+    invariant if latest is some(roll) {
+      roll.from == from
+        and roll.reason is :deadline
+        and since <= roll.date
+        and is_sound(market, rule, roll)
+    }
+
+    invariant every i in 0..at {
+      every theirs in next.bars {
+        if is_chance(held, rule, since, held.bars[i], theirs) {
+          not overtakes(rule, held.bars[i], theirs)
+            and latest is some(roll)
+            and held.bars[i].date <= roll.date
+        }
+      }
+    }
+
     if bar.date < since or not rule.may_hold(held, bar.date) { continue }
     other = next.bar_on(bar.date) else continue
     is_overtaken = rule.uses_volume and other.volume > bar.volume
@@ -76,12 +102,49 @@ fn find_roll(market: Market, rule: Rule, from: Size, since: Date, data_end: Date
 }
 
 pub fn plan(market: Market, rule: Rule) -> Calendar {
+  claim if succeeds { is_chain(market, result) }
+  claim if succeeds {
+    every at in 0..=result.first {
+      starts_in_time(market.contracts[at], rule) == (at == result.first)
+    }
+  }
+
+  claim if succeeds {
+    every roll in result.rolls { is_sound(market, rule, roll) }
+  }
+
+  claim if succeeds {
+    every at, roll in result.rolls {
+      is_first_due(market, rule, held_since(market, result.first, result.rolls, at), roll)
+    }
+  }
+
+  claim if succeeds and result.last() + 1 < market.contracts.size {
+    is_not_yet_due(
+      market,
+      rule,
+      result.last(),
+      held_since(market, result.first, result.rolls, result.rolls.size),
+    )
+  }
+
   first = market.contracts.find_where(contract => rule.may_hold(contract, contract.first_day()))
     else fail NoCalendar.no_start
   data_end = market.last_day() else panic("the market has a contract")
 
   var rolls = List<Roll>(), since = market.contracts[first].first_day()
   for from in first..market.contracts.size - 1 {
+    invariant from == first + rolls.size and since == held_since(market, first, rolls, rolls.size)
+    invariant every at, roll in rolls { roll.from == first + at and roll.date <= since }
+    invariant every i in 0..rolls.size {
+      every j in 0..i { rolls[j].date <= rolls[i].date }
+    }
+
+    invariant every roll in rolls { is_sound(market, rule, roll) }
+    invariant every at, roll in rolls {
+      is_first_due(market, rule, held_since(market, first, rolls, at), roll)
+    }
+
     roll = find_roll(market, rule, from, since, data_end) else break
     since = roll.date
     rolls.push(roll)

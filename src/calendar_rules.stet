@@ -1,0 +1,98 @@
+// What a right calendar is, in the terms that the claims in calendar.stet use.
+part of calendar
+
+pub spec fn days_left(contract: Contract, date: Date) -> Int {
+  time.days_between(date, contract.expiry)
+}
+
+pub spec fn closed_at(contract: Contract, date: Date, close: Price) -> Bool {
+  any bar in contract.bars { bar.date == date and bar.close == close }
+}
+
+spec fn starts_in_time(contract: Contract, rule: Rule) -> Bool {
+  days_left(contract, contract.first_day()) >= rule.days
+}
+
+// Each roll leaves the contract that the one before it entered, and none goes back in time.
+pub spec fn is_chain(market: Market, planned: Calendar) -> Bool {
+  planned.first + planned.rolls.size < market.contracts.size
+    and (every at, roll in planned.rolls {
+      roll.from == planned.first + at and roll.to == roll.from + 1
+    })
+    and every i in 0..planned.rolls.size {
+      every j in 0..i { planned.rolls[j].date <= planned.rolls[i].date }
+    }
+}
+
+// The roll goes to a later expiry, isn't late, and has both contracts' closes for its day.
+pub spec fn is_sound(market: Market, rule: Rule, roll: Roll) -> Bool {
+  roll.to == roll.from + 1
+    and roll.to < market.contracts.size
+    and market.contracts[roll.from].expiry < market.contracts[roll.to].expiry
+    and days_left(market.contracts[roll.from], roll.date) >= rule.days
+    and closed_at(market.contracts[roll.from], roll.date, roll.old_close)
+    and closed_at(market.contracts[roll.to], roll.date, roll.new_close)
+}
+
+// A bar of the held contract and one of the next are on a day when a roll is possible.
+spec fn is_chance(held: Contract, rule: Rule, since: Date, ours: Bar, theirs: Bar) -> Bool {
+  ours.date == theirs.date and since <= ours.date and days_left(held, ours.date) >= rule.days
+}
+
+spec fn overtakes(rule: Rule, ours: Bar, theirs: Bar) -> Bool {
+  rule.uses_volume and theirs.volume > ours.volume
+}
+
+spec fn data_reaches_deadline(market: Market, rule: Rule, held: Contract) -> Bool {
+  any contract in market.contracts { days_left(held, contract.last_day()) <= rule.days }
+}
+
+// The roll is at the first crossover, or if there's none, at the last chance before the deadline.
+spec fn is_first_due(market: Market, rule: Rule, since: Date, roll: Roll) -> Bool {
+  if roll.from + 1 >= market.contracts.size { return false }
+  held = market.contracts[roll.from]
+  since <= roll.date
+    and (roll.reason is :volume or data_reaches_deadline(market, rule, held))
+    and every ours in held.bars {
+      every theirs in market.contracts[roll.from + 1].bars {
+        if is_chance(held, rule, since, ours, theirs) {
+          if ours.date < roll.date {
+            not overtakes(rule, ours, theirs)
+          } else if ours.date == roll.date {
+            overtakes(rule, ours, theirs) == (roll.reason is :volume)
+          } else {
+            roll.reason is :volume
+          }
+        }
+      }
+    }
+}
+
+// No file has reached the deadline of the contract at `from`, and the next hasn't overtaken it.
+spec fn is_not_yet_due(market: Market, rule: Rule, from: Int, since: Date) -> Bool {
+  if not 0 <= from < market.contracts.size - 1 { return false }
+  held = market.contracts[from]
+  not data_reaches_deadline(market, rule, held) and every ours in held.bars {
+    every theirs in market.contracts[from + 1].bars {
+      not (is_chance(held, rule, since, ours, theirs) and overtakes(rule, ours, theirs))
+    }
+  }
+}
+
+// The deadline has come, and there was no day on which to roll.
+spec fn has_no_chance(market: Market, rule: Rule, from: Int, since: Date) -> Bool {
+  if not 0 <= from < market.contracts.size - 1 { return false }
+  held = market.contracts[from]
+  data_reaches_deadline(market, rule, held) and every ours in held.bars {
+    every theirs in market.contracts[from + 1].bars {
+      not is_chance(held, rule, since, ours, theirs)
+    }
+  }
+}
+
+// The day on which the contract that's held after `count` rolls was entered.
+spec fn held_since(market: Market, first: Int, rolls: [Roll], count: Int) -> Date {
+  require 0 <= first < market.contracts.size, 0 <= count <= rolls.size
+
+  if count == 0 { market.contracts[first].first_day() } else { rolls[count - 1].date }
+}
