@@ -1,6 +1,6 @@
 // Joins a market's contracts into one back-adjusted series.
 import time { Date }
-import ./calendar { Calendar }
+import ./calendar { Calendar, is_chain }
 import ./contracts { Amount, Bar, Contract, Market, Price }
 
 // The days that come from one contract, with `adjustment` already added to their prices. A contract
@@ -32,12 +32,27 @@ fn is_in_leg(calendar: Calendar, leg: Size, date: Date) -> Bool {
 }
 
 fn make_leg(contract: Contract, calendar: Calendar, leg: Size, adjustment: Price) -> Leg {
+  require leg <= calendar.rolls.size
+  claim if succeeds {
+    result.adjustment == adjustment and is_cut_from(contract, calendar, leg, result)
+  }
+
   held = contract.bars.filter(bar => is_in_leg(calendar, leg, bar.date))
   Leg { contract: contract.name, adjustment, bars: held.map(bar => shifted(bar, adjustment)) }
 }
 
 // Returns one adjustment for each leg: the sum of the gaps at all later rolls.
 fn adjustments(calendar: Calendar) -> List<Price> {
+  claim if succeeds {
+    result.size == calendar.rolls.size + 1 and result[calendar.rolls.size] == 0
+  }
+
+  claim if succeeds {
+    every at, roll in calendar.rolls {
+      result[at] - result[at + 1] == roll.new_close - roll.old_close
+    }
+  }
+
   var sums = List<Price>.filled(calendar.rolls.size + 1, 0)
   for at, roll in reverse calendar.rolls { sums[at] = add(sums[at + 1], roll.gap()) }
   sums
@@ -45,6 +60,21 @@ fn adjustments(calendar: Calendar) -> List<Price> {
 
 // Returns the legs, oldest first. The newest keeps its raw prices.
 pub fn back_adjust(market: Market, calendar: Calendar) -> List<Leg> {
+  proved require is_chain(market, calendar)
+  claim if succeeds { result.size == calendar.rolls.size + 1 }
+  claim if succeeds {
+    every at, leg in result {
+      is_cut_from(market.contracts[calendar.first + at], calendar, at, leg)
+    }
+  }
+
+  // The adjustment changes at each roll by the gap between the closes, and ends at nothing.
+  claim if succeeds {
+    result[calendar.rolls.size].adjustment == 0 and every at, roll in calendar.rolls {
+      result[at].adjustment - result[at + 1].adjustment == roll.new_close - roll.old_close
+    }
+  }
+
   var legs = List<Leg>()
   for leg, adjustment in adjustments(calendar) {
     legs.push(make_leg(market.contracts[calendar.first + leg], calendar, leg, adjustment))
@@ -67,4 +97,40 @@ pub fn days_left_out(market: Market, calendar: Calendar, legs: [Leg]) -> List<Da
   }
 
   left_out.sorted()
+}
+
+pub spec fn is_shifted(raw: Bar, adjustment: Price, bar: Bar) -> Bool {
+  bar.date == raw.date
+    and bar.volume == raw.volume
+    and bar.open - raw.open == adjustment
+    and bar.high - raw.high == adjustment
+    and bar.low - raw.low == adjustment
+    and bar.close - raw.close == adjustment
+}
+
+// The date is after the roll into this leg, and not after the roll out of it.
+pub spec fn is_held(calendar: Calendar, at: Int, date: Date) -> Bool {
+  (if 0 < at <= calendar.rolls.size { calendar.rolls[at - 1].date < date })
+    and (if 0 <= at < calendar.rolls.size { date <= calendar.rolls[at].date })
+}
+
+pub spec fn is_in_order(bars: [Bar]) -> Bool {
+  every i in 0..bars.size {
+    every j in 0..i { bars[j].date < bars[i].date }
+  }
+}
+
+// The leg has the contract's bars for just the days that it's held, all moved by the same amount.
+pub spec fn is_cut_from(contract: Contract, calendar: Calendar, at: Int, leg: Leg) -> Bool {
+  leg.contract == contract.name
+    and is_in_order(leg.bars)
+    and (every bar in leg.bars {
+      is_held(calendar, at, bar.date)
+        and any raw in contract.bars { is_shifted(raw, leg.adjustment, bar) }
+    })
+    and every raw in contract.bars {
+      if is_held(calendar, at, raw.date) {
+        any bar in leg.bars { is_shifted(raw, leg.adjustment, bar) }
+      }
+    }
 }

@@ -9,6 +9,29 @@ import ./series { Leg }
 pub type Study { root: Text, rule: Rule, market: Market, calendar: Calendar, legs: List<Leg> }
 
 pub fn Study.new(root: Str, rule: Rule, take market: Market) -> Study {
+  // No day is in the series twice, and time never runs backward.
+  claim if succeeds {
+    every i, leg in result.legs {
+      series.is_in_order(leg.bars) and every j in 0..i {
+        every earlier in result.legs[j].bars {
+          every bar in leg.bars { earlier.date < bar.date }
+        }
+      }
+    }
+  }
+
+  // No price comes from a contract that's past its deadline, unless there's no later contract.
+  claim if succeeds {
+    every at, leg in result.legs {
+      if result.calendar.first + at + 1 < result.market.contracts.size {
+        every bar in leg.bars {
+          calendar.days_left(result.market.contracts[result.calendar.first + at], bar.date)
+            >= rule.days
+        }
+      }
+    }
+  }
+
   planned = calendar.plan(market, rule)
   legs = series.back_adjust(market, planned)
   Study { root, rule, market, calendar: planned, legs }
