@@ -1,0 +1,56 @@
+#!/usr/bin/env python3
+"""Rolls 40 years of monthly contracts among 2,000 other roots, and checks the series against the
+raw files. The number of days that each contract is listed for can be given as an argument."""
+import csv
+import datetime
+import os
+import random
+import subprocess
+import sys
+from decimal import Decimal
+
+listed_days = int(sys.argv[1]) if len(sys.argv) > 1 else 700
+rng = random.Random(1)
+os.mkdir("data")
+closes, expiries = {}, {}
+for year in range(1987, 2027):
+    for month, code in enumerate("FGHJKMNQUVXZ", 1):
+        name, expiry = f"crude_{year}{code}", datetime.date(year, month, 20)
+        expiries[name], closes[name] = expiry, {}
+        crossover = rng.randrange(1, 12)
+        with open(f"data/{name}.csv", "w") as file:
+            file.write("date,open,high,low,close,volume,expiry\n")
+            for days_left in range(listed_days, -1, -1):
+                date = expiry - datetime.timedelta(days_left)
+                if date.weekday() < 5:
+                    close = closes[name][str(date)] = Decimal(rng.randrange(-500, 15000)) / 100
+                    volume = 10 if days_left < crossover else 100_000 // days_left
+                    file.write(f"{date},{close},{close + 1},{close - 1},{close},{volume},{expiry}\n")
+for number in range(2000):
+    open(f"data/other{number}_H26.csv", "w").close()
+
+shown = subprocess.run(
+    [os.environ["PROGRAM"], "data"],
+    input="crd\n1\n5\nrerun 1 10 expiry-only\ncompare\n",
+    env={**os.environ, "XDG_STATE_HOME": os.getcwd()},
+    capture_output=True,
+    text=True,
+    check=True,
+).stdout
+assert shown.endswith(" of 479 rolls.\n"), shown[-200:]
+
+names = list(expiries)
+every_day = sorted({date for by_date in closes.values() for date in by_date})
+for file_name, days in [("crude-5d.csv", 5), ("crude-10d-expiry-only.csv", 10)]:
+    with open(f"continuous/{file_name}") as file:
+        rows = list(csv.DictReader(file))
+    assert [row["date"] for row in rows] == every_day
+    assert Decimal(rows[-1]["close"]) == closes[names[-1]][every_day[-1]]
+    for before, row in zip(rows, rows[1:]):
+        # Every change, even the one after a roll, is the held contract's own.
+        raw = closes[row["contract"]]
+        change = Decimal(row["close"]) - Decimal(before["close"])
+        assert change == raw[row["date"]] - raw[before["date"]], row
+        assert expiries[row["contract"]] >= expiries[before["contract"]], row
+        days_left = (expiries[row["contract"]] - datetime.date.fromisoformat(row["date"])).days
+        assert days_left >= days or row["contract"] == names[-1], row
