@@ -30,3 +30,12 @@
 - A day on which the held contract has no row is left out, and never filled from another contract.
 - A root is refused if one of its files has no rows, a date twice, two expiries, a row after its
   expiry or a negative volume, or if two of its files expire on the same day.
+- A price with more than eight decimal places is refused, and never rounded.
+- A CSV file whose name gives no root is ignored, with a warning at the start.
+- Series can't be written to the folder of contracts itself.
+- Each root and rule has its own series file. A roll replaces it, and one that fails leaves it alone.
+- `rerun` and `compare` read the files as they are now, and `compare` writes no series.
+- The history has a roll in full, however it was reached, and has commands that failed. It leaves out
+  `help`, `history`, `quit` and a repeat of the last command. If it can't be saved, there's a warning.
+- A search ignores case and shows at most nine roots. `roll` with an inexact root searches too.
+- If the pager fails, the text is printed.
