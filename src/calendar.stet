@@ -102,7 +102,10 @@ fn find_roll(market: Market, rule: Rule, from: Size, since: Date, data_end: Date
 }
 
 pub fn plan(market: Market, rule: Rule) -> Calendar {
-  claim if succeeds { is_chain(market, result) }
+  claim if succeeds {
+    is_chain(market, result) and result.last() == result.first + result.rolls.size
+  }
+
   claim if succeeds {
     every at in 0..=result.first {
       starts_in_time(market.contracts[at], rule) == (at == result.first)

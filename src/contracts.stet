@@ -59,8 +59,17 @@ pub fn Contract.new(name: Str, expiry: Date, take bars: List<Bar>) -> Contract {
   Contract { name, expiry, bars }
 }
 
-pub fn Contract.first_day(self) -> Date { @bars[0].date }
-pub fn Contract.last_day(self) -> Date { @bars[@bars.size - 1].date }
+pub fn Contract.first_day(self) -> Date {
+  claim @bars.any(bar => bar.date == result) and @bars.all(bar => bar.date >= result)
+
+  @bars[0].date
+}
+
+pub fn Contract.last_day(self) -> Date {
+  claim @bars.any(bar => bar.date == result) and @bars.all(bar => bar.date <= result)
+
+  @bars[@bars.size - 1].date
+}
 
 pub fn Contract.bar_on(self, date: Date) -> Bar? {
   claim if result is some(found) { found.date == date and @bars.has(found) }

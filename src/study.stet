@@ -9,6 +9,13 @@ import ./series { Leg }
 pub type Study { root: Text, rule: Rule, market: Market, calendar: Calendar, legs: List<Leg> }
 
 pub fn Study.new(root: Str, rule: Rule, take market: Market) -> Study {
+  // The claims of `plan` and `back_adjust` hold of this calendar and these legs.
+  claim if succeeds {
+    result.market == old market
+      and result.calendar == calendar.plan(old market, rule)
+      and result.legs == series.back_adjust(old market, result.calendar)
+  }
+
   // No day is in the series twice, and time never runs backward.
   claim if succeeds {
     every i, leg in result.legs {
