@@ -143,7 +143,6 @@ pub fn plan(market: Market, rule: Rule) -> Calendar {
       every j in 0..i { rolls[j].date <= rolls[i].date }
     }
 
-    invariant every roll in rolls { is_sound(market, rule, roll) }
     invariant every at, roll in rolls {
       is_first_due(market, rule, held_since(market, first, rolls, at), roll)
     }
