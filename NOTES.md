@@ -39,3 +39,4 @@
   `help`, `history`, `quit` and a repeat of the last command. If it can't be saved, there's a warning.
 - A search ignores case and shows at most nine roots. `roll` with an inexact root searches too.
 - If the pager fails, the text is printed.
+- Spaces around the root in a file's name don't count.

@@ -5,6 +5,7 @@ fn root(file_name: Str) -> Text? { parse_name(file_name)?.root }
 expect parse_name("crude_2026H.csv") == FileName { root: "crude", contract: "crude_2026H" }
 expect root("natural_gas_2026-03.CSV") == "natural_gas"
 expect root("café_H26.csv") == "café"
+expect root(each(" a_.csv", "a _H26.csv")) == "a"  // Spaces around a root couldn't be typed.
 expect root("CLH26.csv") == "CL"
 expect root("6ez2026.csv") == "6e"
 expect root(each("notes.csv", "CLH.csv", "CLA26.csv", "H26.csv", "2026.csv", "é26.csv")) is none
@@ -57,5 +58,5 @@ test "a damaged file or an odd name never crashes the reader" (at: u8, new_byte:
   index = Int(at) % text.size
   if new_byte is some(byte) { text[index] = byte } else { text.truncate(index) }
   expect not problem(text.utf8_lossy()).is_empty()
-  if root("{name}.csv") is some(found) { expect name.starts_with(found) }
+  if root("{name}.csv") is some(found) { expect name.trim_start().starts_with(found) }
 }
