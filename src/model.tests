@@ -2,44 +2,9 @@
 // through the days one at a time and shares no code with the program.
 import random
 import ./calendar { Rule }
-import ./contract_files
-import ./contracts { Market }
+import ./drawn_markets { File, Quote, decimal, random_files, random_rule, read_market }
 import ./samples { day }
 import ./study { Study }
-
-data Quote { close: Int, volume: Int }
-
-// Its quotes are by the day's number, in order.
-data File { name: Text, expiry: Int, quotes: Map<Int, Quote> }
-
-// Returns files in order of expiry. They start late, end early, miss days and tie on volume.
-fn random_files(edit rng: random.Rng) -> List<File> {
-  var files = List<File>(), expiry = 2
-  data_end = 3 + rng.below(40)
-  for number in 0..1 + rng.below(5) {
-    expiry += 1 + rng.below(8)
-    start = 1 + rng.below(min(min(expiry, data_end), 6))
-    var quotes = Map<Int, Quote>()
-    for today in start..=min(expiry, data_end) {
-      if today > start and rng.below(5) == 0 { continue }
-      quotes[today] = Quote { close: rng.below(60) - 10, volume: rng.below(4) + 5 - number }
-    }
-
-    files.push(File { name: "c{9 - number}", expiry, quotes })
-  }
-
-  files
-}
-
-fn prices(close: Int) -> Text { "{close - 1},{close + 2},{close - 3},{close}" }
-
-fn File.text(self) -> Text {
-  rows = @quotes.map((today, quote) => {
-    "{day(today)},{prices(quote.close)},{quote.volume},{day(@expiry)}\n"
-  })
-
-  "date,open,high,low,close,volume,expiry\n" + rows.reversed().join("")
-}
 
 data Row { today: Int, quote: Quote, name: Text, adjustment: Int = 0 }
 
@@ -73,17 +38,14 @@ fn model(files: [File], days: Int, uses_volume: Bool) -> Text? {
   }
 
   lines = rows.map(row => {
-    adjusted = prices(row.quote.close + row.adjustment)
-    "{day(row.today)},{adjusted},{row.quote.volume},{row.name},{row.adjustment}\n"
+    "{day(row.today)},{row.quote.cells(row.adjustment)},{row.name},{decimal(row.adjustment)}\n"
   })
 
   "date,open,high,low,close,volume,contract,adjustment\n" + lines.join("")
 }
 
 fn actual(files: [File], rule: Rule) -> Text? {
-  market =
-    Market(files.reversed().map(file => contract_files.parse_contract(file.name, file.text())))
-  result = Study("c", rule, market) catch calendar.NoCalendar(_) { return none }
+  result = Study("c", rule, read_market(files)) catch calendar.NoCalendar(_) { return none }
   expect result.calendar_text().starts_with("c, rolled")
   result.series_csv()
 }
@@ -92,7 +54,7 @@ test "the series matches a day-by-day model" {
   var rng = random.new(1), refused = 0, with_three_contracts = 0
   for _ in 0..2000 {
     files = random_files(edit rng)
-    rule = Rule { days: rng.below(7), uses_volume: rng.below(3) > 0 }
+    rule = random_rule(edit rng)
     expected = model(files, rule.days, rule.uses_volume)
     expect actual(files, rule) == expected
     if expected is none { refused += 1 }

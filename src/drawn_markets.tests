@@ -1,0 +1,89 @@
+// Random folders of contract files. Prices are whole numbers of hundred-millionths, and are turned
+// to text here, so that no test of them relies on the program's decimals.
+import random
+import ./calendar { Rule }
+import ./contract_files
+import ./contracts { Market }
+import ./samples { day }
+
+const one = 100_000_000
+
+// Hundreds and whole numbers have zeros that mustn't be trimmed, and 1/256 needs all eight places.
+const ticks = [100 * one, one, one / 4, one / 100, one / 256, 1]
+
+pub data Quote { open: Int, high: Int, low: Int, close: Int, volume: Int }
+
+// Its quotes are by the day's number, in order.
+pub data File { name: Text, expiry: Int, quotes: Map<Int, Quote> }
+
+// Returns files in order of expiry. They start late, end early, miss days and tie on volume.
+pub fn random_files(edit rng: random.Rng) -> List<File> {
+  var files = List<File>(), expiry = 2, tick = ticks[rng.below(ticks.size)]
+  data_end = 3 + rng.below(40)
+  for number in 0..1 + rng.below(5) {
+    expiry += 1 + rng.below(8)
+    if rng.below(4) == 0 { tick = ticks[rng.below(ticks.size)] }
+    start = 1 + rng.below(min(min(expiry, data_end), 6))
+    var quotes = Map<Int, Quote>()
+    for today in start..=min(expiry, data_end) {
+      if today > start and rng.below(5) == 0 { continue }
+      close = (rng.below(60) - 10) * tick
+      quotes[today] = Quote {
+        open: close - rng.below(3) * tick,
+        high: close + rng.below(4) * tick,
+        low: close - (2 + rng.below(3)) * tick,
+        close,
+        volume: rng.below(4) + 5 - number,
+      }
+    }
+
+    files.push(File { name: "c_{9 - number}", expiry, quotes })
+  }
+
+  files
+}
+
+pub fn random_rule(edit rng: random.Rng) -> Rule {
+  Rule { days: rng.below(7), uses_volume: rng.below(3) > 0 }
+}
+
+// The fewest decimal places that show the price exactly.
+pub fn places_needed(price: Int) -> Int {
+  var places = 0
+  while price % Int.pow(10, 8 - places) != 0 { places += 1 }
+  places
+}
+
+// Writes the price with at least this many decimal places.
+pub fn decimal(price: Int, least_places: Int = 0) -> Text {
+  places = max(least_places, places_needed(price))
+  whole = "{if price < 0 { "-" } else { "" }}{price.abs() / one}"
+  if places == 0 { whole } else { "{whole}.{(price.abs() % one).zero_pad(8)[..places]}" }
+}
+
+pub fn Quote.cells(self, adjustment: Int, least_places: Int = 0) -> Text {
+  prices = [@open, @high, @low, @close].map(price => decimal(price + adjustment, least_places))
+  "{prices.join(",")},{@volume}"
+}
+
+// The rows are newest first, and some have their prices padded with zeros.
+pub fn File.text(self) -> Text {
+  rows = @quotes.map((today, quote) => {
+    "{day(today)},{quote.cells(0, least_places: today % 9)},{day(@expiry)}\n"
+  })
+
+  "date,open,high,low,close,volume,expiry\n" + rows.reversed().join("")
+}
+
+// Has the program read the files, latest expiry first.
+pub fn read_market(files: [File]) -> Market {
+  Market(files.reversed().map(file => contract_files.parse_contract(file.name, file.text())))
+}
+
+test decimal {
+  0, 0             => "0"
+  100 * one, 0     => "100"
+  -one / 4, 3      => "-0.250"
+  one + one / 4, 1 => "1.25"
+  -1, 0            => "-0.00000001"
+}
