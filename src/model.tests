@@ -1,68 +1,187 @@
-// Compares the whole way from files' text to the series' text with a slow model, which walks
-// through the days one at a time and shares no code with the program.
+// Compares the whole way from files' text to the texts that the analyst gets with a slow model,
+// which walks through the days one at a time and shares no code with the program.
 import random
 import ./calendar { Rule }
-import ./drawn_markets { File, Quote, decimal, random_files, random_rule, read_market }
+import ./drawn_markets {
+  File, Quote, decimal, places_needed, random_files, random_rule, read_market,
+}
 import ./samples { day }
 import ./study { Study }
 
 data Row { today: Int, quote: Quote, name: Text, adjustment: Int = 0 }
 
-// Returns the series' text, or none if the rule can't be kept.
-fn model(files: [File], days: Int, uses_volume: Bool) -> Text? {
-  data_end = try files.flat_map(file => file.quotes.keys()).max()
-  var at = try files.find_where(file => file.quotes.any((today, _) => today <= file.expiry - days))
-  var rows = List<Row>()
+// A roll out of the file at `from`.
+data Switch { today: Int, from: Int, is_by_volume: Bool, old_close: Int, new_close: Int }
+
+data Walk { first: Int, rows: List<Row>, switches: List<Switch> }
+
+// The rule can't be kept, and this is what the analyst is told.
+data Stuck { message: Text }
+
+fn last_day(files: [File]) -> Int { files.flat_map(file => file.quotes.keys()).max() else 0 }
+
+fn walk(files: [File], rule: Rule) -> Walk {
+  data_end = last_day(files)
+  first = files.find_where(file => file.quotes.any((today, _) => today <= file.expiry - rule.days))
+    else fail Stuck { message: "no contract has a row that many days before its expiry" }
+  var at = first, rows = List<Row>(), switches = List<Switch>()
   for today in 1..=data_end {
     if files[at].quotes.get(today) is some(quote) {
       rows.push(Row { today, quote, name: files[at].name })
     }
 
     while at + 1 < files.size {
-      held = files[at].quotes
-      next = files[at + 1].quotes
-      deadline = files[at].expiry - days
-      if held.get(today) is some(ours) and next.get(today) is some(theirs) {
-        has_later_chance = held.any((later, _) => today < later <= deadline and next.has(later))
+      held = files[at]
+      next = files[at + 1]
+      deadline = held.expiry - rule.days
+      if held.quotes.get(today) is some(ours) and next.quotes.get(today) is some(theirs) {
+        has_later_chance =
+          held.quotes.any((later, _) => today < later <= deadline and next.quotes.has(later))
         is_last_chance = deadline <= data_end and not has_later_chance
-        if is_last_chance or (uses_volume and theirs.volume > ours.volume) {
+        is_by_volume = rule.uses_volume and theirs.volume > ours.volume
+        if is_last_chance or is_by_volume {
           for edit row in rows { row.adjustment += theirs.close - ours.close }
+          switches.push(Switch {
+            today,
+            from: at,
+            is_by_volume,
+            old_close: ours.close,
+            new_close: theirs.close,
+          })
+
           at += 1
           continue
         }
       }
 
-      if today >= deadline { return none }
-      break
+      if today < deadline { break }
+      fail Stuck {
+        message: "can't roll from {held.name} to {next.name}: no day from when {held.name} is first"
+          + " held to its deadline is in both files",
+      }
     }
   }
 
-  lines = rows.map(row => {
+  Walk { first, rows, switches }
+}
+
+fn Walk.series(self) -> Text {
+  lines = @rows.map(row => {
     "{day(row.today)},{row.quote.cells(row.adjustment)},{row.name},{decimal(row.adjustment)}\n"
   })
 
   "date,open,high,low,close,volume,contract,adjustment\n" + lines.join("")
 }
 
-fn actual(files: [File], rule: Rule) -> Text? {
-  result = Study("c", rule, read_market(files)) catch calendar.NoCalendar(_) { return none }
-  expect result.calendar_text().starts_with("c, rolled")
-  result.series_csv()
+fn title(rule: Rule) -> Text {
+  days = if rule.days == 1 { "1 day" } else { "{rule.days} days" }
+  if rule.uses_volume {
+    return "c, rolled on volume crossover or {days} before expiry"
+  }
+
+  "c, rolled {days} before expiry, ignoring volume"
 }
 
-test "the series matches a day-by-day model" {
-  var rng = random.new(1), refused = 0, with_three_contracts = 0
-  for _ in 0..2000 {
-    files = random_files(edit rng)
-    rule = random_rule(edit rng)
-    expected = model(files, rule.days, rule.uses_volume)
-    expect actual(files, rule) == expected
-    if expected is none { refused += 1 }
-    if expected is some(text) and files.count(file => text.contains(file.name)) >= 3 {
-      with_three_contracts += 1
+// All of a table's prices have the places that its longest close needs.
+fn table_places(switches: [Switch]) -> Int {
+  switches.flat_map(each => [places_needed(each.old_close), places_needed(each.new_close)]).max()
+    else 0
+}
+
+fn Switch.reason(self) -> Str {
+  if @is_by_volume { "volume" } else { "deadline" }
+}
+
+fn Switch.gap(self, places: Int) -> Text {
+  "{if @new_close > @old_close { "+" } else { "" }}{decimal(@new_close - @old_close, places)}"
+}
+
+fn Walk.roll_lines(self, files: [File]) -> List<Text> {
+  if @switches.is_empty() { return ["There are no rolls."] }
+  places = table_places(@switches)
+  var lines: List<Text> = ["date from to reason days left old close new close gap"]
+  for each in @switches {
+    held = files[each.from]
+    lines.push(
+      "{day(each.today)} {held.name} {files[each.from + 1].name} {each.reason()}"
+        + " {held.expiry - each.today} {decimal(each.old_close, places)}"
+        + " {decimal(each.new_close, places)} {each.gap(places)}"
+    )
+  }
+
+  lines
+}
+
+// The notes are worked out from the series' rows, which are what they describe.
+fn Walk.note_lines(self, files: [File], rule: Rule) -> List<Text> {
+  var lines = files[..@first].map(
+    file => "Note: {file.name} isn't used, since its rows all come after its deadline."
+  )
+  for file in files {
+    if @rows.any(row => row.name == file.name and row.today > file.expiry - rule.days) {
+      lines.push("Note: {file.name} is held past its deadline, since there's no later contract.")
     }
   }
 
-  // The comparison means little unless both kinds of answer are common.
-  expect refused > 100 and with_three_contracts > 100
+  var left_out = List<Int>()
+  for today in @rows[0].today..=last_day(files) {
+    is_traded = files.any(file => file.quotes.has(today))
+    if is_traded and not @rows.any(row => row.today == today) { left_out.push(today) }
+  }
+
+  if left_out.first() is some(first) {
+    count = if left_out.size == 1 { "1 day is" } else { "{left_out.size} days are" }
+    lines.push(
+      "Note: {count} left out because the held contract has no row, first on {day(first)}."
+    )
+  }
+
+  lines
+}
+
+// What a roll gives the analyst. The fixed examples check how a table's columns line up, so here
+// there's one space between cells.
+type Answer = rolled(calendar: List<Text>, series: Text, day_count: Int) | refused(Text)
+
+fn unaligned(text: Str) -> List<Text> { text.lines().map(line => line.words().list().join(" ")) }
+
+fn expected_roll(files: [File], rule: Rule) -> Answer {
+  walked = walk(files, rule) catch e { return :refused(e.message) }
+  lines = [title(rule)] + walked.roll_lines(files) + walked.note_lines(files, rule)
+  :rolled(lines, walked.series(), walked.rows.size)
+}
+
+fn actual_roll(files: [File], rule: Rule) -> Answer {
+  result = Study("c", rule, read_market(files)) catch e { return :refused("{e}") }
+  :rolled(unaligned(result.calendar_text()), result.series_csv(), result.day_count())
+}
+
+test "the calendar, its notes and the series match a day-by-day model" {
+  var rng = random.new(1), answers = List<Text>(), with_three_contracts = 0
+  for _ in 0..2000 {
+    files = random_files(edit rng)
+    rule = random_rule(edit rng)
+    expected = expected_roll(files, rule)
+    expect actual_roll(files, rule) == expected
+    match expected {
+      :refused(message) => answers.push(message)
+      :rolled(lines, series, _) => {
+        answers.push(lines.join("\n"))
+        if files.count(file => series.contains(file.name)) >= 3 { with_three_contracts += 1 }
+      }
+    }
+  }
+
+  // The comparison means little unless each kind of answer is common.
+  expect answers.count(text => text.contains("can't roll")) > 100 and with_three_contracts > 100
+  for words in ["no contract", "no rolls", "isn't used", "held past", "day is left", "days are"] {
+    expect answers.count(text => text.contains(words)) > 30
+  }
+}
+
+test "a roll matches the model for any seed" (seed: Int) {
+  var rng = random.new(seed)
+  files = random_files(edit rng)
+  rule = random_rule(edit rng)
+  expect actual_roll(files, rule) == expected_roll(files, rule)
 }
