@@ -2,6 +2,7 @@
 // which walks through the days one at a time and shares no code with the program.
 import random
 import ./calendar { Rule }
+import ./comparison
 import ./drawn_markets {
   File, Quote, decimal, places_needed, random_files, random_rule, read_market,
 }
@@ -184,4 +185,67 @@ test "a roll matches the model for any seed" (seed: Int) {
   files = random_files(edit rng)
   rule = random_rule(edit rng)
   expect actual_roll(files, rule) == expected_roll(files, rule)
+}
+
+fn comparison_cells(found: Switch?, places: Int) -> Text {
+  each = found else return "no roll - -"
+  "{day(each.today)} {each.reason()} {each.gap(places)}"
+}
+
+fn expected_comparison(files: [File], rule_a: Rule, rule_b: Rule) -> List<Text> {
+  (a, b) = (walk(files, rule_a).switches, walk(files, rule_b).switches) catch e {
+    return [e.message]
+  }
+
+  heading: List<Text> = ["A: {title(rule_a)}", "B: {title(rule_b)}"]
+  var by_contract = Map<Int, (Switch?, Switch?)>()
+  for each in a { by_contract[each.from] = (each, none) }
+  for each in b { by_contract.get_or_insert(each.from, (none, none)).1 = each }
+  if by_contract.is_empty() { return heading + ["Neither has any rolls."] }
+
+  places = table_places(a + b)
+  var lines = heading + ["from to date A reason gap date B reason gap B - A"], same = 0
+  for from in by_contract.keys().sorted() {
+    (in_a, in_b) = by_contract.get(from) else panic("it's a key")
+    shift: Text = match (in_a?.today, in_b?.today) {
+      (some(first), some(second)) if first == second => "same"
+      (some(first), some(second)) if first < second => "+{second - first}d"
+      (some(first), some(second)) => "-{first - second}d"
+      else => "-"
+    }
+
+    if shift == "same" { same += 1 }
+    cells = "{comparison_cells(in_a, places)} {comparison_cells(in_b, places)}"
+    lines.push("{files[from].name} {files[from + 1].name} {cells} {shift}")
+  }
+
+  count = by_contract.size
+  lines + ["They differ on {count - same} of {count} {if count == 1 { "roll" } else { "rolls" }}."]
+}
+
+fn actual_comparison(files: [File], rule_a: Rule, rule_b: Rule) -> List<Text> {
+  unaligned(comparison.compare("c", read_market(files), rule_a, rule_b) catch e { "{e}" })
+}
+
+test "a comparison matches the model's two calendars" {
+  var rng = random.new(2), lines = List<Text>()
+  for _ in 0..2000 {
+    files = random_files(edit rng)
+    (rule_a, rule_b) = (random_rule(edit rng), random_rule(edit rng))
+    expected = expected_comparison(files, rule_a, rule_b)
+    expect actual_comparison(files, rule_a, rule_b) == expected
+    lines.append(expected)
+  }
+
+  // Each kind of row and of ending is common, including a roll that only B or only A has.
+  for words in ["same", "+1d", "-1d", "- - 2026", "no roll - - -", "Neither", "can't", "on 0 of"] {
+    expect lines.count(line => line.contains(words)) > 30
+  }
+}
+
+test "a comparison matches the model for any seed" (seed: Int) {
+  var rng = random.new(seed)
+  files = random_files(edit rng)
+  (rule_a, rule_b) = (random_rule(edit rng), random_rule(edit rng))
+  expect actual_comparison(files, rule_a, rule_b) == expected_comparison(files, rule_a, rule_b)
 }
