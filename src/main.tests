@@ -1,6 +1,9 @@
 // These tests run the real main on a simulated machine.
 import exec { Script }
+import random
 import server/scenarios { CommandResult, HostProcess, read_file, run_command, write_file }
+import ./audit
+import ./drawn_markets { random_files, random_rule }
 
 const march = """
   date,open,high,low,close,volume,expiry
@@ -55,6 +58,29 @@ test "roll prints the calendar and writes the series" with scenarios {
     expect read_file("data/crude_H26.csv") == march
     expect run_command("data --out a/b", input: "roll crude 5").exit_code == 0
     expect read_file("a/b/crude-5d.csv") == five_day_series
+  })
+}
+
+test "on drawn markets, the printed calendar explains the series beside it" with scenarios {
+  with_tool(() => {
+    var rng = random.new(3), roll_count = 0
+    for number in 0..150 {
+      (files, rule) = (random_files(edit rng), random_rule(edit rng))
+      for file in files { write_file("drawn{number}/{file.name}.csv", file.text()) }
+      (typed, suffix) = if rule.uses_volume { ("", "") } else { (" expiry-only", "-expiry-only") }
+      result = run_command("drawn{number} --out out{number}", input: "roll c {rule.days}{typed}")
+      written = read_file("out{number}/c-{rule.days}d{suffix}.csv")
+      expect (result.exit_code == 0) == (written is not none)
+      if written is some(series) {
+        roll_count += audit.check_roll(files, rule.days, result.stdout, series)
+      }
+
+      for file in files {
+        expect read_file("drawn{number}/{file.name}.csv") == file.text()
+      }
+    }
+
+    expect roll_count > 100
   })
 }
 

@@ -1,10 +1,12 @@
 #!/usr/bin/env python3
 """Rolls 40 years of monthly contracts among 2,000 other roots, and checks the series against the
-raw files. The number of days that each contract is listed for can be given as an argument."""
+raw files and the printed calendars. The number of days that each contract is listed for can be given
+as an argument."""
 import csv
 import datetime
 import os
 import random
+import re
 import subprocess
 import sys
 from decimal import Decimal
@@ -41,7 +43,11 @@ assert shown.endswith(" of 479 rolls.\n"), shown[-200:]
 
 names = list(expiries)
 every_day = sorted({date for by_date in closes.values() for date in by_date})
-for file_name, days in [("crude-5d.csv", 5), ("crude-10d-expiry-only.csv", 10)]:
+calendars = shown.split("\nWrote ")
+for file_name, days, calendar in [
+    ("crude-5d.csv", 5, calendars[0]),
+    ("crude-10d-expiry-only.csv", 10, calendars[1]),
+]:
     with open(f"continuous/{file_name}") as file:
         rows = list(csv.DictReader(file))
     assert [row["date"] for row in rows] == every_day
@@ -54,3 +60,14 @@ for file_name, days in [("crude-5d.csv", 5), ("crude-10d-expiry-only.csv", 10)]:
         assert expiries[row["contract"]] >= expiries[before["contract"]], row
         days_left = (expiries[row["contract"]] - datetime.date.fromisoformat(row["date"])).days
         assert days_left >= days or row["contract"] == names[-1], row
+
+    # The calendar has a line for each change of contract, with the gap that the series applies.
+    printed = [line.split() for line in calendar.splitlines() if re.match(r"\d{4}-", line)]
+    changes = [pair for pair in zip(rows, rows[1:]) if pair[0]["contract"] != pair[1]["contract"]]
+    assert len(printed) == len(changes) == 479
+    for cells, (before, row) in zip(printed, changes):
+        date, old, new, _, days_left, old_close, new_close, gap = cells
+        assert (date, old, new) == (before["date"], before["contract"], row["contract"])
+        assert int(days_left) == (expiries[old] - datetime.date.fromisoformat(date)).days
+        assert (Decimal(old_close), Decimal(new_close)) == (closes[old][date], closes[new][date])
+        assert Decimal(gap) == Decimal(before["adjustment"]) - Decimal(row["adjustment"])
