@@ -52,6 +52,8 @@ ExpiryChanges is Shown {
 }
 
 pub fn parse_contract(name: Str, text: Str) -> Contract {
+  claim if succeeds { result.name == name }
+
   var reader = csv.named_reader(text, ',')
   reader.rename_columns(column => column.trim().lower_ascii())
 

@@ -46,7 +46,7 @@ SameExpiry is Shown {
 // The bars can be in any order.
 pub fn Contract.new(name: Str, expiry: Date, take bars: List<Bar>) -> Contract {
   claim if succeeds {
-    result.expiry == expiry and is_permutation(result.bars, old bars)
+    result.name == name and result.expiry == expiry and is_permutation(result.bars, old bars)
   }
 
   bars.sort_by(bar => bar.date)

@@ -9,6 +9,8 @@ import ./series { Leg }
 pub type Study { root: Text, rule: Rule, market: Market, calendar: Calendar, legs: List<Leg> }
 
 pub fn Study.new(root: Str, rule: Rule, take market: Market) -> Study {
+  claim if succeeds { result.root == root and result.rule == rule }
+
   // The claims of `plan` and `back_adjust` hold of this calendar and these legs.
   claim if succeeds {
     result.market == old market
@@ -46,6 +48,9 @@ pub fn Study.new(root: Str, rule: Rule, take market: Market) -> Study {
 
 // Each rule has its own file, so that a rerun doesn't replace the series that it's compared with.
 pub fn Study.file_name(self) -> Text {
+  claim if @rule.uses_volume { result == "{@root}-{@rule.days}d.csv" }
+  claim if not @rule.uses_volume { result == "{@root}-{@rule.days}d-expiry-only.csv" }
+
   "{@root}-{@rule.days}d{if @rule.uses_volume { "" } else { "-expiry-only" }}.csv"
 }
 
@@ -74,6 +79,8 @@ pub fn describe(rule: Rule) -> Text {
 }
 
 pub fn Study.calendar_text(self) -> Text {
+  claim result.starts_with("{@root}, rolled {describe(@rule)}\n")
+
   var text = "{@root}, rolled {describe(@rule)}\n"
   text.add(if @calendar.rolls.is_empty() { "There are no rolls.\n" } else { @roll_table() })
   for note in @notes() { text.add("Note: {note}.\n") }
@@ -144,4 +151,9 @@ fn fixed(amount: Amount, places: Size) -> Text {
 
 pub fn signed(amount: Amount, places: Size) -> Text {
   "{if amount > 0 { "+" } else { "" }}{fixed(amount, places)}"
+}
+
+// No roll replaces the series of another root or another rule.
+pub proof fn files_are_apart(a: Study, b: Study) {
+  claim if a.file_name() == b.file_name() { a.root == b.root and a.rule == b.rule }
 }
