@@ -49,6 +49,10 @@ pub fn Contract.new(name: Str, expiry: Date, take bars: List<Bar>) -> Contract {
     result.name == name and result.expiry == expiry and is_permutation(result.bars, old bars)
   }
 
+  claim succeeds == (old bars.size > 0
+    and (old bars).all(bar => bar.date <= expiry)
+    and (old bars).all_distinct(bar => bar.date))
+
   bars.sort_by(bar => bar.date)
   last = bars.last() else fail BadContract.no_rows
   if last.date > expiry { fail BadContract.row_after_expiry(last.date) }
@@ -84,6 +88,7 @@ pub fn Contract.bar_on(self, date: Date) -> Bar? {
 // The contracts can be in any order.
 pub fn Market.new(take contracts: List<Contract>) -> Market {
   claim if succeeds { is_permutation(result.contracts, old contracts) }
+  claim succeeds == (old contracts).all_distinct(contract => contract.expiry)
 
   contracts.sort_by(contract => contract.expiry)
   for i in 1..contracts.size {
