@@ -1,5 +1,5 @@
 // Decides when to roll from each contract to the next.
-part calendar_rules
+part calendar_rules, calendar_proofs
 
 import time { Date }
 import ./contracts { Amount, Bar, Contract, Market, Price }
@@ -102,37 +102,21 @@ fn find_roll(market: Market, rule: Rule, from: Size, since: Date, data_end: Date
 }
 
 pub fn plan(market: Market, rule: Rule) -> Calendar {
-  claim if succeeds {
-    is_chain(market, result) and result.last() == result.first + result.rolls.size
-  }
+  claim if succeeds { is_right(market, rule, result) }
 
-  claim if succeeds {
-    every at in 0..=result.first {
-      starts_in_time(market.contracts[at], rule) == (at == result.first)
-    }
-  }
-
-  claim if succeeds {
-    every roll in result.rolls { is_sound(market, rule, roll) }
-  }
-
-  claim if succeeds {
-    every at, roll in result.rolls {
-      is_first_due(market, rule, held_since(market, result.first, result.rolls, at), roll)
-    }
-  }
-
-  claim if succeeds and result.last() + 1 < market.contracts.size {
-    is_not_yet_due(
-      market,
-      rule,
-      result.last(),
-      held_since(market, result.first, result.rolls, result.rolls.size),
-    )
+  // It refuses only if no calendar is right, and no calendar but its own is.
+  claim every other: Calendar {
+    if is_right(market, rule, other) { succeeds and result == other }
   }
 
   first = market.contracts.find_where(contract => rule.may_hold(contract, contract.first_day()))
     else fail NoCalendar.no_start
+  prove every other: Calendar {
+    if is_right(market, rule, other) { other.first == first }
+  } by {
+    starts_at(market, rule, other, first)
+  }
+
   data_end = market.last_day() else panic("the market has a contract")
 
   var rolls = List<Roll>(), since = market.contracts[first].first_day()
@@ -147,9 +131,27 @@ pub fn plan(market: Market, rule: Rule) -> Calendar {
       is_first_due(market, rule, held_since(market, first, rolls, at), roll)
     }
 
+    invariant every other: Calendar {
+      if is_right(market, rule, other) { rolls.is_prefix_of(other.rolls) }
+    }
+
+    prove every other: Calendar {
+      if is_right(market, rule, other) { goes_on(market, rule, other, rolls.size, since) }
+    } by {
+      goes_on_from(market, rule, other, rolls, since)
+    }
+
     roll = find_roll(market, rule, from, since, data_end) else break
     since = roll.date
     rolls.push(roll)
+  }
+
+  spec planned = Calendar { first, rolls }
+  prove is_chain(market, planned) and planned.last() == first + rolls.size
+  prove every at in 0..=first { starts_in_time(market.contracts[at], rule) == (at == first) }
+  prove every roll in rolls { is_sound(market, rule, roll) }
+  prove if planned.last() + 1 < market.contracts.size {
+    is_not_yet_due(market, rule, planned.last(), since)
   }
 
   Calendar { first, rolls }

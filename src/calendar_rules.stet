@@ -1,6 +1,23 @@
 // What a right calendar is, in the terms that the claims in calendar.stet use.
 part of calendar
 
+// It starts with the first contract that's in time, each roll is the first that's due, and it stops
+// only at the last contract or where no roll is due yet.
+pub spec fn is_right(market: Market, rule: Rule, planned: Calendar) -> Bool {
+  if not is_chain(market, planned) { return false }
+  first = planned.first
+  rolls = planned.rolls
+  planned.last() == first + rolls.size
+    and (every at in 0..=first { starts_in_time(market.contracts[at], rule) == (at == first) })
+    and (every roll in rolls { is_sound(market, rule, roll) })
+    and (every at, roll in rolls {
+      is_first_due(market, rule, held_since(market, first, rolls, at), roll)
+    })
+    and if planned.last() + 1 < market.contracts.size {
+      is_not_yet_due(market, rule, planned.last(), held_since(market, first, rolls, rolls.size))
+    }
+}
+
 pub spec fn days_left(contract: Contract, date: Date) -> Int {
   time.days_between(date, contract.expiry)
 }

@@ -49,9 +49,10 @@ pub fn Contract.new(name: Str, expiry: Date, take bars: List<Bar>) -> Contract {
     result.name == name and result.expiry == expiry and is_permutation(result.bars, old bars)
   }
 
-  claim succeeds == (old bars.size > 0
-    and (old bars).all(bar => bar.date <= expiry)
-    and (old bars).all_distinct(bar => bar.date))
+  claim succeeds
+    == (old bars.size > 0
+      and (old bars).all(bar => bar.date <= expiry)
+      and (old bars).all_distinct(bar => bar.date))
 
   bars.sort_by(bar => bar.date)
   last = bars.last() else fail BadContract.no_rows
