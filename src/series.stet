@@ -3,9 +3,12 @@ import time { Date }
 import ./calendar { Calendar, is_chain }
 import ./contracts { Amount, Bar, Contract, Market, Price }
 
+// The difference between an adjusted price and a raw one, which can be twice as large as either.
+pub type Adjustment = Amount where -20_000_000_000 <= it <= 20_000_000_000
+
 // The days that come from one contract, with `adjustment` already added to their prices. A contract
 // that's passed through in a day has none.
-pub data Leg { contract: Text, adjustment: Price, bars: List<Bar> }
+pub data Leg { contract: Text, adjustment: Adjustment, bars: List<Bar> }
 
 pub data OutOfRange {}
 
@@ -13,9 +16,11 @@ OutOfRange is Shown {
   fn text(self) -> Text { "an adjusted price would be beyond 10,000,000,000" }
 }
 
-fn add(price: Price, amount: Amount) -> Price { Price.of(price + amount) else fail OutOfRange {} }
+fn add(price: Price, adjustment: Adjustment) -> Price {
+  Price.of(price + adjustment) else fail OutOfRange {}
+}
 
-fn shifted(bar: Bar, adjustment: Price) -> Bar {
+fn shifted(bar: Bar, adjustment: Adjustment) -> Bar {
   Bar {
     ..bar,
     open: add(bar.open, adjustment),
@@ -31,7 +36,7 @@ fn is_in_leg(calendar: Calendar, leg: Size, date: Date) -> Bool {
   has_begun and (leg == calendar.rolls.size or date <= calendar.rolls[leg].date)
 }
 
-fn make_leg(contract: Contract, calendar: Calendar, leg: Size, adjustment: Price) -> Leg {
+fn make_leg(contract: Contract, calendar: Calendar, leg: Size, adjustment: Adjustment) -> Leg {
   require leg <= calendar.rolls.size
   claim if succeeds {
     result.adjustment == adjustment and is_cut_from(contract, calendar, leg, result)
@@ -42,7 +47,7 @@ fn make_leg(contract: Contract, calendar: Calendar, leg: Size, adjustment: Price
 }
 
 // Returns one adjustment for each leg: the sum of the gaps at all later rolls.
-fn adjustments(calendar: Calendar) -> List<Price> {
+fn adjustments(calendar: Calendar) -> List<Adjustment> {
   claim if succeeds {
     result.size == calendar.rolls.size + 1 and result[calendar.rolls.size] == 0
   }
@@ -53,8 +58,11 @@ fn adjustments(calendar: Calendar) -> List<Price> {
     }
   }
 
-  var sums = List<Price>.filled(calendar.rolls.size + 1, 0)
-  for at, roll in reverse calendar.rolls { sums[at] = add(sums[at + 1], roll.gap()) }
+  var sums = List<Adjustment>.filled(calendar.rolls.size + 1, 0)
+  for at, roll in reverse calendar.rolls {
+    sums[at] = Adjustment.of(sums[at + 1] + roll.gap()) else fail OutOfRange {}
+  }
+
   sums
 }
 
@@ -99,7 +107,7 @@ pub fn days_left_out(market: Market, calendar: Calendar, legs: [Leg]) -> List<Da
   left_out.sorted()
 }
 
-pub spec fn is_shifted(raw: Bar, adjustment: Price, bar: Bar) -> Bool {
+pub spec fn is_shifted(raw: Bar, adjustment: Adjustment, bar: Bar) -> Bool {
   bar.date == raw.date
     and bar.volume == raw.volume
     and bar.open - raw.open == adjustment

@@ -29,11 +29,38 @@ test "an adjusted price can be negative" {
   expect legs[0].bars.map(each => each.close) == [-20, 20]
 }
 
-test "an adjustment that's too large fails" {
-  expect legs_of([
+test "an adjustment can be larger than any price" {
+  legs = legs_of([
     contract("H", 5, [1, 2], base: -9_000_000_000),
     contract("J", 40, [2], base: 9_000_000_000),
+  ])
+  expect legs[0].adjustment == 18_000_000_000
+  expect legs[0].bars == [bar(1, 9_000_000_001, 0), bar(2, 9_000_000_002, 0)]
+}
+
+fn flat_bar(number: Int, price: Price) -> Bar {
+  Bar { date: day(number), open: price, high: price, low: price, close: price, volume: 0 }
+}
+
+test "an adjusted price can reach 10 billion, and fails beyond that" {
+  sign = each(1, -1)
+  (limit, tick) = (Amount(10_000_000_000) * sign, Amount.units(sign))
+  next = Contract("J", day(40), [flat_bar(2, limit)])
+  expect legs_of([Contract("H", day(5), [flat_bar(1, -limit), flat_bar(2, -limit)]), next])[0].bars
+    == [flat_bar(1, limit), flat_bar(2, limit)]
+  expect legs_of([
+    Contract("H", day(5), [flat_bar(1, tick - limit), flat_bar(2, -limit)]),
+    next,
   ]) fails OutOfRange {}
+}
+
+test "gaps that add up to more than an amount can hold fail, and don't overflow" {
+  contracts = List.filled_by(9, at => {
+    bars: List<Bar> = [flat_bar(at, 10_000_000_000), flat_bar(at + 1, -10_000_000_000)]
+    Contract("c{at}", day(at + 4), bars)
+  })
+
+  expect legs_of(contracts) fails OutOfRange {}
 }
 
 test "a day that the held contract misses is left out, and reported once" {
