@@ -1,6 +1,8 @@
 // Joins a market's contracts into one back-adjusted series.
+part series_proofs
+
 import time { Date }
-import ./calendar { Calendar, is_chain }
+import ./calendar { Calendar, closed_at, is_chain }
 import ./contracts { Amount, Bar, Contract, Market, Price }
 
 // The difference between an adjusted price and a raw one, which can be twice as large as either.
@@ -42,6 +44,8 @@ fn make_leg(contract: Contract, calendar: Calendar, leg: Size, adjustment: Adjus
     result.adjustment == adjustment and is_cut_from(contract, calendar, leg, result)
   }
 
+  claim succeeds == leg_fits(contract, calendar, leg, adjustment.units)
+
   held = contract.bars.filter(bar => is_in_leg(calendar, leg, bar.date))
   Leg { contract: contract.name, adjustment, bars: held.map(bar => shifted(bar, adjustment)) }
 }
@@ -58,6 +62,14 @@ fn adjustments(calendar: Calendar) -> List<Adjustment> {
     }
   }
 
+  claim if succeeds {
+    every at, sum in result { sum.units == later_gaps(calendar, at) }
+  }
+
+  claim if fails {
+    any at in 0..calendar.rolls.size { later_gaps(calendar, at).abs() > 2 * price_limit }
+  }
+
   var sums = List<Adjustment>.filled(calendar.rolls.size + 1, 0)
   for at, roll in reverse calendar.rolls {
     sums[at] = Adjustment.of(sums[at + 1] + roll.gap()) else fail OutOfRange {}
@@ -68,7 +80,8 @@ fn adjustments(calendar: Calendar) -> List<Adjustment> {
 
 // Returns the legs, oldest first. The newest keeps its raw prices.
 pub fn back_adjust(market: Market, calendar: Calendar) -> List<Leg> {
-  proved require is_chain(market, calendar)
+  proved require is_chain(market, calendar) and has_true_closes(market, calendar)
+  claim succeeds == series_fits(market, calendar)
   claim if succeeds { result.size == calendar.rolls.size + 1 }
   claim if succeeds {
     every at, leg in result {
@@ -83,6 +96,7 @@ pub fn back_adjust(market: Market, calendar: Calendar) -> List<Leg> {
     }
   }
 
+  proof adjustments_fit(market, calendar)
   var legs = List<Leg>()
   for leg, adjustment in adjustments(calendar) {
     legs.push(make_leg(market.contracts[calendar.first + leg], calendar, leg, adjustment))
@@ -140,5 +154,46 @@ pub spec fn is_cut_from(contract: Contract, calendar: Calendar, at: Int, leg: Le
       if is_held(calendar, at, raw.date) {
         any bar in leg.bars { is_shifted(raw, leg.adjustment, bar) }
       }
+    }
+}
+
+// Ten billion, in an amount's units. Proofs add amounts in those, so that a sum has no limit.
+const price_limit = 1_000_000_000_000_000_000
+
+// The sum of the gaps at the roll out of this leg and at all later ones.
+pub spec fn later_gaps(calendar: Calendar, at: Int) -> Int {
+  if not 0 <= at <= calendar.rolls.size { return 0 }
+  calendar.rolls[at..].sum(roll => roll.new_close.units - roll.old_close.units)
+}
+
+pub spec fn price_fits(price: Price, adjustment: Int) -> Bool {
+  -price_limit <= price.units + adjustment <= price_limit
+}
+
+pub spec fn leg_fits(contract: Contract, calendar: Calendar, at: Int, adjustment: Int) -> Bool {
+  every raw in contract.bars {
+    if is_held(calendar, at, raw.date) {
+      price_fits(raw.open, adjustment)
+        and price_fits(raw.high, adjustment)
+        and price_fits(raw.low, adjustment)
+        and price_fits(raw.close, adjustment)
+    }
+  }
+}
+
+// Every price that belongs in the series is within the limit once it's adjusted.
+pub spec fn series_fits(market: Market, calendar: Calendar) -> Bool {
+  calendar.first + calendar.rolls.size < market.contracts.size
+    and every at in 0..=calendar.rolls.size {
+      leg_fits(market.contracts[calendar.first + at], calendar, at, later_gaps(calendar, at))
+    }
+}
+
+// Each roll has its two contracts' closes for its day.
+pub spec fn has_true_closes(market: Market, calendar: Calendar) -> Bool {
+  calendar.first + calendar.rolls.size < market.contracts.size
+    and every at, roll in calendar.rolls {
+      closed_at(market.contracts[calendar.first + at], roll.date, roll.old_close)
+        and closed_at(market.contracts[calendar.first + at + 1], roll.date, roll.new_close)
     }
 }

@@ -18,6 +18,13 @@ pub fn Study.new(root: Str, rule: Rule, take market: Market) -> Study {
       and result.legs == series.back_adjust(old market, result.calendar)
   }
 
+  // It refuses only if no calendar keeps the rule, or an adjusted price would be out of range.
+  claim every right: Calendar {
+    if calendar.is_right(old market, rule, right) {
+      succeeds == series.series_fits(old market, right)
+    }
+  }
+
   // No day is in the series twice, and time never runs backward.
   claim if succeeds {
     every i, leg in result.legs {

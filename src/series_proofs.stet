@@ -1,0 +1,54 @@
+// Lemmas for the claims in series.stet.
+part of series
+
+// A contract that's passed through in a day is entered and left at the same close.
+proof fn passes_at_one_close(market: Market, calendar: Calendar, at: Int) {
+  require has_true_closes(market, calendar), 0 < at < calendar.rolls.size
+  require calendar.rolls[at - 1].date == calendar.rolls[at].date
+  claim calendar.rolls[at - 1].new_close == calendar.rolls[at].old_close
+
+  spec passed = market.contracts[calendar.first + at]
+  prove closed_at(passed, calendar.rolls[at].date, calendar.rolls[at].old_close)
+  prove closed_at(passed, calendar.rolls[at].date, calendar.rolls[at - 1].new_close)
+}
+
+proof fn gaps_step(calendar: Calendar, at: Int) {
+  require 0 <= at < calendar.rolls.size
+  claim later_gaps(calendar, at)
+    == later_gaps(calendar, at + 1)
+      + calendar.rolls[at].new_close.units
+      - calendar.rolls[at].old_close.units
+}
+
+// The adjusted close at a roll is a price of the series, even if the roll's own leg is empty.
+proof fn roll_close_fits(market: Market, calendar: Calendar, at: Int) {
+  require is_chain(market, calendar), has_true_closes(market, calendar)
+  require series_fits(market, calendar), 0 <= at < calendar.rolls.size
+  claim price_fits(calendar.rolls[at].old_close, later_gaps(calendar, at))
+  decreases at
+
+  if at > 0 and calendar.rolls[at - 1].date == calendar.rolls[at].date {
+    roll_close_fits(market, calendar, at - 1)
+    passes_at_one_close(market, calendar, at)
+    gaps_step(calendar, at - 1)
+  } else {
+    prove is_held(calendar, at, calendar.rolls[at].date)
+    prove leg_fits(market.contracts[calendar.first + at], calendar, at, later_gaps(calendar, at))
+  }
+}
+
+// So the range of an Adjustment never refuses a series whose prices fit.
+proof fn adjustments_fit(market: Market, calendar: Calendar) {
+  require is_chain(market, calendar), has_true_closes(market, calendar)
+  claim if series_fits(market, calendar) {
+    every at in 0..calendar.rolls.size { later_gaps(calendar, at).abs() <= 2 * price_limit }
+  }
+
+  if series_fits(market, calendar) {
+    prove every at in 0..calendar.rolls.size {
+      later_gaps(calendar, at).abs() <= 2 * price_limit
+    } by {
+      roll_close_fits(market, calendar, at)
+    }
+  }
+}
