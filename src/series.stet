@@ -197,3 +197,10 @@ pub spec fn has_true_closes(market: Market, calendar: Calendar) -> Bool {
         and closed_at(market.contracts[calendar.first + at + 1], roll.date, roll.new_close)
     }
 }
+
+// The series has this close on this day, in an amount's units.
+pub spec fn has_close(legs: [Leg], date: Date, close: Int) -> Bool {
+  any leg in legs {
+    any bar in leg.bars { bar.date == date and bar.close.units == close }
+  }
+}

@@ -52,3 +52,30 @@ proof fn adjustments_fit(market: Market, calendar: Calendar) {
     }
   }
 }
+
+pub proof fn roll_has_no_jump(market: Market, calendar: Calendar, legs: [Leg], at: Int) {
+  require is_chain(market, calendar), has_true_closes(market, calendar)
+  require legs.size == calendar.rolls.size + 1, 0 <= at < calendar.rolls.size
+  require every i, leg in legs {
+    is_cut_from(market.contracts[calendar.first + i], calendar, i, leg)
+  }
+
+  require every i, roll in calendar.rolls {
+    legs[i].adjustment - legs[i + 1].adjustment == roll.new_close - roll.old_close
+  }
+
+  claim has_close(
+    legs,
+    calendar.rolls[at].date,
+    calendar.rolls[at].new_close.units + legs[at + 1].adjustment.units,
+  )
+  decreases at
+
+  if at > 0 and calendar.rolls[at - 1].date == calendar.rolls[at].date {
+    roll_has_no_jump(market, calendar, legs, at - 1)
+    passes_at_one_close(market, calendar, at)
+  } else {
+    prove is_held(calendar, at, calendar.rolls[at].date)
+    prove is_cut_from(market.contracts[calendar.first + at], calendar, at, legs[at])
+  }
+}

@@ -48,8 +48,31 @@ pub fn Study.new(root: Str, rule: Rule, take market: Market) -> Study {
     }
   }
 
+  // No roll puts a jump in the series. Its day is there, at the new contract's close moved as that
+  // contract's prices are, so the next day's change is the new contract's own.
+  claim if succeeds {
+    every at, roll in result.calendar.rolls {
+      calendar.closed_at(
+        result.market.contracts[result.calendar.first + at + 1],
+        roll.date,
+        roll.new_close,
+      )
+        and series.has_close(
+          result.legs,
+          roll.date,
+          roll.new_close.units + result.legs[at + 1].adjustment.units,
+        )
+    }
+  }
+
   planned = calendar.plan(market, rule)
   legs = series.back_adjust(market, planned)
+  prove every at, roll in planned.rolls {
+    series.has_close(legs, roll.date, roll.new_close.units + legs[at + 1].adjustment.units)
+  } by {
+    series.roll_has_no_jump(market, planned, legs, at)
+  }
+
   Study { root, rule, market, calendar: planned, legs }
 }
 
