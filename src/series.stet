@@ -107,10 +107,41 @@ pub fn back_adjust(market: Market, calendar: Calendar) -> List<Leg> {
 
 // Returns the days after the series' start that some file has, but the held contract's doesn't.
 pub fn days_left_out(market: Market, calendar: Calendar, legs: [Leg]) -> List<Date> {
+  claim every date: Date {
+    result.has(date) == is_left_out(market, calendar, legs, date)
+  }
+
+  claim result.is_sorted() and result.all_distinct(date => date)
+
   start = market.contracts[calendar.first].first_day()
   var seen = Set.of(legs.flat_map(leg => leg.bars.map(bar => bar.date))), left_out = List<Date>()
-  for contract in market.contracts {
-    for bar in contract.bars {
+  prove every date: Date { seen.has(date) == has_day(legs, date) }
+  for at, contract in market.contracts {
+    invariant every date: Date {
+      seen.has(date) == (has_day(legs, date) or left_out.has(date))
+    }
+
+    invariant every date in left_out { is_left_out(market, calendar, legs, date) }
+    invariant left_out.all_distinct(date => date)
+    invariant every i in 0..at {
+      every bar in market.contracts[i].bars { bar.date <= start or seen.has(bar.date) }
+    }
+
+    for row, bar in contract.bars {
+      invariant every date: Date {
+        seen.has(date) == (has_day(legs, date) or left_out.has(date))
+      }
+
+      invariant every date in left_out { is_left_out(market, calendar, legs, date) }
+      invariant left_out.all_distinct(date => date)
+      invariant every i in 0..at {
+        every done in market.contracts[i].bars { done.date <= start or seen.has(done.date) }
+      }
+
+      invariant every i in 0..row {
+        contract.bars[i].date <= start or seen.has(contract.bars[i].date)
+      }
+
       if bar.date > start and not seen.has(bar.date) {
         seen.add(bar.date)
         left_out.push(bar.date)
@@ -202,5 +233,21 @@ pub spec fn has_true_closes(market: Market, calendar: Calendar) -> Bool {
 pub spec fn has_close(legs: [Leg], date: Date, close: Int) -> Bool {
   any leg in legs {
     any bar in leg.bars { bar.date == date and bar.close.units == close }
+  }
+}
+
+// Some file has this day, which is after the series' first, and the series doesn't.
+pub spec fn is_left_out(market: Market, calendar: Calendar, legs: [Leg], date: Date) -> Bool {
+  calendar.first < market.contracts.size
+    and date > market.contracts[calendar.first].first_day()
+    and (any contract in market.contracts {
+      any bar in contract.bars { bar.date == date }
+    })
+    and not has_day(legs, date)
+}
+
+pub spec fn has_day(legs: [Leg], date: Date) -> Bool {
+  any leg in legs {
+    any bar in leg.bars { bar.date == date }
   }
 }
