@@ -41,10 +41,19 @@ pub fn Folders.read_market(self, root: Str) -> Market {
   Market(found)
 }
 
+fn Folders.series_path(self, rolled: Study) -> Path { "{@out}/{rolled.file_name()}" }
+
 // Returns the path that it wrote.
-pub fn Folders.save_series(self, result: Study) -> Path {
+pub fn Folders.save_series(self, rolled: Study) -> Path {
+  claim never uses files except [io.make_folders, io.save]
+  claim before io.save(target, contents, _) {
+    target == @series_path(rolled) and contents == rolled.series_csv().bytes
+  }
+
+  claim if succeeds { result == @series_path(rolled) and io.save returned _ }
+
   io.make_folders(@out)
-  path: Path = "{@out}/{result.file_name()}"
-  io.save(path, result.series_csv())
+  path = @series_path(rolled)
+  io.save(path, rolled.series_csv())
   path
 }

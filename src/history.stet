@@ -10,6 +10,8 @@ import ./commands { Refusal, Request }
 pub type History { pub readonly entries: List<Text> = [], file: Path? = none }
 
 pub fn History.load() -> History {
+  claim never uses files except [files.read, io.make_private_folders]
+
   read_saved() catch e {
     warn_unsaved("{e}")
     History {}
@@ -32,6 +34,9 @@ fn read_saved() -> History {
 fn warn_unsaved(reason: Str) { io.print_error("warning: history won't be saved: {reason}") }
 
 pub fn History.add(edit self, line: Str) {
+  claim never uses files except [io.append_lines]
+  claim before io.append_lines(target, _) { old @file == target }
+
   if @entries.last() == line { return }
   @entries.push(line)
   file = @file else return

@@ -5,9 +5,23 @@
 import cli
 import io
 import system
+import user
 import ./commands { Refusal }
 import ./folders { Folders }
+import ./history
 import ./session { Session }
+
+// It changes no file but a series and the history, and only a roll saves a series. What the user's
+// own pager does is beyond any claim.
+claim never uses files except [
+  files.read,
+  Folders.save_series,
+  history.History.load,
+  history.History.add,
+  user.any_pager,
+]
+
+claim never uses Folders.save_series except [Session.roll]
 
 // Prints roll calendars and writes back-adjusted series, from a folder of futures contracts. Type
 // help at its prompt.

@@ -135,6 +135,23 @@ fn Session.choose_rule(edit self) -> Rule {
 }
 
 fn Session.roll(self, request: Request) {
+  // What's saved is the root and the rule that were asked for, on the files as they were just read.
+  claim before Folders.save_series(folders, saved) {
+    folders == @folders
+      and saved.root == request.root
+      and saved.rule == request.rule
+      and any Folders.read_market(_, root) returned market {
+        root == request.root and saved.market == market
+      }
+  }
+
+  // The calendar that's shown is the one of the series that was saved.
+  claim before page(text) {
+    any Folders.save_series(_, saved) returned _ { text == saved.calendar_text() }
+  }
+
+  claim if succeeds { page called }
+
   result = Study(request.root, request.rule, @folders.read_market(request.root))
   path = @folders.save_series(result)
   page(result.calendar_text())

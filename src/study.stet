@@ -6,7 +6,13 @@ import ./calendar { Calendar, Roll, Rule }
 import ./contracts { Amount, Market }
 import ./series { Leg }
 
-pub type Study { root: Text, rule: Rule, market: Market, calendar: Calendar, legs: List<Leg> }
+pub type Study {
+  pub readonly root: Text,
+  pub readonly rule: Rule,
+  pub readonly market: Market,
+  calendar: Calendar,
+  legs: List<Leg>,
+}
 
 pub fn Study.new(root: Str, rule: Rule, take market: Market) -> Study {
   claim if succeeds { result.root == root and result.rule == rule }
