@@ -31,10 +31,13 @@
 - A root is refused if one of its files has no rows, a date twice, two expiries, a row after its
   expiry or a negative volume, or if two of its files expire on the same day.
 - A price with more than eight decimal places is refused, and never rounded.
+- No series is written if an adjusted price would be beyond 10 billion either way.
 - A CSV file whose name gives no root is ignored, with a warning at the start.
 - Series can't be written to the folder of contracts itself.
 - Each root and rule has its own series file. A roll replaces it, and one that fails leaves it alone.
 - `rerun` and `compare` read the files as they are now, and `compare` writes no series.
+- `compare` alone passes over an earlier rule that gives no calendar. If the latest roll gives none,
+  it fails with that roll's reason.
 - The history has a roll in full, however it was reached, and has commands that failed. It leaves out
   `help`, `history`, `quit` and a repeat of the last command. If it can't be saved, there's a warning.
 - A search ignores case and shows at most nine roots. `roll` with an inexact root searches too.

@@ -144,6 +144,54 @@ test "a bad file is named, and spoils only its own root" with scenarios {
   })
 }
 
+test "a refusal says why, and leaves the earlier series alone" with scenarios {
+  with_tool(() => {
+    (text, reason): (Text, Text) = each(
+      (april.replace("03-20", "02-20"), "crude_H26 and crude_J26 both expire on 2026-02-20"),
+      (
+        april.replace("03-20", "02-13"),
+        "crude_J26.csv: it has a row for 2026-02-16, which is after its expiry",
+      ),
+      (
+        april.replace("2026-02-1", "2026-03-1"),
+        "can't roll from crude_H26 to crude_J26: no day from when crude_H26 is first held to its"
+          + " deadline is in both files",
+      ),
+      (april.replace("72.75", "10000000000"), "an adjusted price would be beyond 10,000,000,000"),
+    )
+    _ = session("roll crude 5\n")
+    write_file("data/crude_J26.csv", text)
+    expect session("roll crude 5\n") == CommandResult { exit_code: 1, stderr: "error: {reason}\n" }
+    expect read_file("continuous/crude-5d.csv") == five_day_series
+  })
+}
+
+test "a roll takes all of its root's files, and no others" with scenarios {
+  with_tool(() => {
+    for name in ["crude_oil_H26.csv", "Crude_K26.csv", "cru_H26.csv", "crude_K26.csv.bak"] {
+      write_file("data/{name}", "not a contract")
+    }
+
+    expect session("roll crude 5\n") == CommandResult { stdout: five_day_output }
+
+    write_file("data/CLH26.csv", march)
+    write_file("data/CL_april.CSV", april)
+    expect session("roll CL 5\n").exit_code == 0
+    expect read_file("continuous/CL-5d.csv")
+      == five_day_series.replace("crude_H26", "CLH26").replace("crude_J26", "CL_april")
+  })
+}
+
+test "a file's name can't drive the terminal or break the series' columns" with scenarios {
+  with_tool(() => {
+    write_file("data/a\u{1b}[2J,b_H26.csv", march)
+    shown = session("ab\n1\n5\n").stdout
+    expect shown.contains("a\u{fffd}[2J,b, rolled") and not shown.has('\u{1b}')
+    series = read_file("continuous/a\u{1b}[2J,b-5d.csv") else panic("there's a series")
+    expect series.ends_with(",200,\"a\u{1b}[2J,b_H26\",0\n")
+  })
+}
+
 test "it doesn't start without contracts, or if it would write among them" with scenarios {
   with_tool(() => {
     expect run_command("nowhere")
@@ -198,6 +246,43 @@ test "compare takes the last two rules that worked, or two numbers" with scenari
     expect session(each("compare\n", "compare 1 3\n"))
       == CommandResult { stdout: five_against_eight }
     expect session("compare 1 4\n").stderr == "error: crude and corn are different roots\n"
+  })
+}
+
+test "rerun and compare read the files as they are now, and only rerun writes" with scenarios {
+  with_tool(() => {
+    Exec.register("sh", quiet_pager())
+    process = start_at_terminal()
+    press(process, "roll crude 5\r", "crude-5d.csv")
+    press(process, "roll crude 8\r", "crude-8d.csv")
+    write_file("data/crude_J26.csv", april.replace("72.75", "73.75"))
+    press(process, "compare\rhelp\r", "show this")
+    expect Exec.stdin_of(2) == five_against_eight.replace("+1.75", "+2.75").bytes
+    expect read_file("continuous/crude-5d.csv") == five_day_series
+
+    press(process, "rerun 1\r", "crude-5d.csv")
+    expect read_file("continuous/crude-5d.csv")?.contains(",73.75,400,crude_H26,2.75\n") == true
+    process.type_text("quit\r")
+    expect process.wait_for_exit(5s) == 0
+  })
+}
+
+test "compare takes the latest of several other rules, past lines that aren't rolls"
+    with scenarios {
+  with_tool(() => {
+    write_file(history_file, "roll crude 3\nroll crude 5\nroll crude soon\nroll crude 8\nxyz\n")
+    expect session("compare\n") == CommandResult { stdout: five_against_eight }
+    expect read_file("continuous/crude-8d.csv") is none
+  })
+}
+
+test "compare doesn't pass over a latest roll that can't be done" with scenarios {
+  with_tool(() => {
+    write_file(history_file, "roll crude 5\nroll crude 8\nroll crude 99\n")
+    expect session("compare\n").stderr
+      == "error: no contract has a row that many days before its expiry\n"
+    write_file(history_file, "roll crude 5\nroll crude 8\nroll corn 5\n")
+    expect session("compare\n").stderr == "error: there are no files for corn\n"
   })
 }
 

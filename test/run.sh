@@ -51,6 +51,11 @@ ln -s ../data/crude_H26.csv continuous/crude-4d.csv
 echo 'roll crude 4' | expect_exit 1 "$PROGRAM" data
 diff original data/crude_H26.csv
 
+# Nor can a link to the folder of contracts pass for another folder.
+ln -s data alias
+echo 'roll crude 5' | expect_exit 2 "$PROGRAM" data --out alias
+expect_text err "can't be written among the contracts"
+
 echo history | expect_exit 0 "$PROGRAM" data
 expect_text out '2  roll crude 4'
 
