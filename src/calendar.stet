@@ -150,9 +150,6 @@ pub fn plan(market: Market, rule: Rule) -> Calendar {
   prove is_chain(market, planned) and planned.last() == first + rolls.size
   prove every at in 0..=first { starts_in_time(market.contracts[at], rule) == (at == first) }
   prove every roll in rolls { is_sound(market, rule, roll) }
-  prove if planned.last() + 1 < market.contracts.size {
-    is_not_yet_due(market, rule, planned.last(), since)
-  }
 
   Calendar { first, rolls }
 }

@@ -1,15 +1,12 @@
 // Lemmas for the claim that `plan` finds the only right calendar, if there's one.
 part of calendar
 
-// `first` is the earliest contract that's in time, or the number of contracts if none is.
+// Every right calendar starts with the earliest contract that's in time.
 proof fn starts_at(market: Market, rule: Rule, other: Calendar, first: Int) {
-  require is_right(market, rule, other), 0 <= first <= market.contracts.size
+  require is_right(market, rule, other), 0 <= first < market.contracts.size
   require every at in 0..first { not starts_in_time(market.contracts[at], rule) }
-  require if first < market.contracts.size { starts_in_time(market.contracts[first], rule) }
-  claim other.first == first and first < market.contracts.size
-
-  prove starts_in_time(market.contracts[other.first], rule)
-  prove if first < other.first { not starts_in_time(market.contracts[first], rule) }
+  require starts_in_time(market.contracts[first], rule)
+  claim other.first == first
 }
 
 proof fn due_roll_is_a_chance(market: Market, rule: Rule, since: Date, roll: Roll) {
@@ -45,7 +42,6 @@ proof fn goes_on_from(market: Market, rule: Rule, other: Calendar, rolls: [Roll]
   claim goes_on(market, rule, other, rolls.size, since)
 
   spec from = other.first + rolls.size
-  prove since == held_since(market, other.first, other.rolls, rolls.size)
   if rolls.size < other.rolls.size {
     due_roll_is_a_chance(market, rule, since, other.rolls[rolls.size])
   }

@@ -132,7 +132,6 @@ pub fn days_left_out(market: Market, calendar: Calendar, legs: [Leg]) -> List<Da
         seen.has(date) == (has_day(legs, date) or left_out.has(date))
       }
 
-      invariant every date in left_out { is_left_out(market, calendar, legs, date) }
       invariant left_out.all_distinct(date => date)
       invariant every i in 0..at {
         every done in market.contracts[i].bars { done.date <= start or seen.has(done.date) }

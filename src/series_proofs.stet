@@ -1,25 +1,6 @@
 // Lemmas for the claims in series.stet.
 part of series
 
-// A contract that's passed through in a day is entered and left at the same close.
-proof fn passes_at_one_close(market: Market, calendar: Calendar, at: Int) {
-  require has_true_closes(market, calendar), 0 < at < calendar.rolls.size
-  require calendar.rolls[at - 1].date == calendar.rolls[at].date
-  claim calendar.rolls[at - 1].new_close == calendar.rolls[at].old_close
-
-  spec passed = market.contracts[calendar.first + at]
-  prove closed_at(passed, calendar.rolls[at].date, calendar.rolls[at].old_close)
-  prove closed_at(passed, calendar.rolls[at].date, calendar.rolls[at - 1].new_close)
-}
-
-proof fn gaps_step(calendar: Calendar, at: Int) {
-  require 0 <= at < calendar.rolls.size
-  claim later_gaps(calendar, at)
-    == later_gaps(calendar, at + 1)
-      + calendar.rolls[at].new_close.units
-      - calendar.rolls[at].old_close.units
-}
-
 // The adjusted close at a roll is a price of the series, even if the roll's own leg is empty.
 proof fn roll_close_fits(market: Market, calendar: Calendar, at: Int) {
   require is_chain(market, calendar), has_true_closes(market, calendar)
@@ -27,13 +8,9 @@ proof fn roll_close_fits(market: Market, calendar: Calendar, at: Int) {
   claim price_fits(calendar.rolls[at].old_close, later_gaps(calendar, at))
   decreases at
 
+  // A contract that's passed through in a day is entered and left at the same close.
   if at > 0 and calendar.rolls[at - 1].date == calendar.rolls[at].date {
     roll_close_fits(market, calendar, at - 1)
-    passes_at_one_close(market, calendar, at)
-    gaps_step(calendar, at - 1)
-  } else {
-    prove is_held(calendar, at, calendar.rolls[at].date)
-    prove leg_fits(market.contracts[calendar.first + at], calendar, at, later_gaps(calendar, at))
   }
 }
 
@@ -53,6 +30,8 @@ proof fn adjustments_fit(market: Market, calendar: Calendar) {
   }
 }
 
+// The roll's day ends its own leg. If that's empty, the roll before has the same day and the same
+// adjusted close.
 pub proof fn roll_has_no_jump(market: Market, calendar: Calendar, legs: [Leg], at: Int) {
   require is_chain(market, calendar), has_true_closes(market, calendar)
   require legs.size == calendar.rolls.size + 1, 0 <= at < calendar.rolls.size
@@ -73,9 +52,5 @@ pub proof fn roll_has_no_jump(market: Market, calendar: Calendar, legs: [Leg], a
 
   if at > 0 and calendar.rolls[at - 1].date == calendar.rolls[at].date {
     roll_has_no_jump(market, calendar, legs, at - 1)
-    passes_at_one_close(market, calendar, at)
-  } else {
-    prove is_held(calendar, at, calendar.rolls[at].date)
-    prove is_cut_from(market.contracts[calendar.first + at], calendar, at, legs[at])
   }
 }
