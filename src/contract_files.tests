@@ -35,7 +35,7 @@ test "a bad file is refused with the reason" {
   expect problem(header + row) == "none"
   expect problem(each("", header)) == "it has no rows"
   expect problem(header + row + row) == "it has two rows for 2026-01-01"
-  expect problem(header + row + "2026-01-02,1,1,1,1,5,2026-01-21\n")
+  expect problem(header + row + "2026-01-02,1,1,1,1,5,2026-01-{each(19, 21)}\n")
     == "expiry: differs from the first row's, on line 3"
   expect problem(header + "2026-01-01,1,1,1,1,-5,2026-01-20\n")
     == "volume: can't be negative, on line 2"
@@ -45,6 +45,13 @@ test "a bad file is refused with the reason" {
     == "close: is empty, but must be a number with at most 8 decimal places, on line 2"
   expect problem("date,close\n2026-01-01,1\n")
     == "open: there's no column with this name, on line 2"
+}
+
+test "a cell is never taken from the wrong column" {
+  expect problem(header + "2026-01-01,1,1,1,1,234,5,2026-01-20\n")
+    == "a row has a different number of cells than the header, on line 2"
+  expect problem("Close,{header}2,2026-01-01,1,1,1,1,5,2026-01-20\n")
+    == "two columns have the same name, on line 1"
 }
 
 test "a price is never rounded" {

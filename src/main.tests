@@ -276,6 +276,20 @@ test "compare takes the latest of several other rules, past lines that aren't ro
   })
 }
 
+test "the same days without volume are another rule to compare" with scenarios {
+  with_tool(() => {
+    write_file(history_file, "roll crude 8\nroll crude 4\nroll crude 4 expiry-only\n")
+    expect session("compare\n").stdout == """
+      A: crude, rolled on volume crossover or 4 days before expiry
+      B: crude, rolled 4 days before expiry, ignoring volume
+      from       to         date A      reason    gap  date B      reason      gap  B - A
+      crude_H26  crude_J26  2026-02-13  volume  +1.75  2026-02-16  deadline  +1.50    +3d
+      They differ on 1 of 1 roll.
+
+      """
+  })
+}
+
 test "compare doesn't pass over a latest roll that can't be done" with scenarios {
   with_tool(() => {
     write_file(history_file, "roll crude 5\nroll crude 8\nroll crude 99\n")
