@@ -20,6 +20,8 @@
 5. The adjustment at a roll is the gap between the two closes on that day, so day-to-day changes
    within a contract match my files exactly.
 6. My contract files are never changed.
+7. The calendar that I'm shown is that of the series that's written, for the root and rule I chose.
+8. A root is refused only for a reason that's given here or in README.md.
 
 ## Other rules
 - A roll needs a day on which both contracts have a row. If there's none by the deadline, no series

@@ -62,12 +62,36 @@ For any contracts and any rule, whenever a calendar and a series are made:
 - No day appears twice. The series has the held contract's rows, all of them and no others.
 - All of one contract's prices move by the same amount, so its day-to-day changes are the raw ones.
   At each roll that amount changes by exactly the gap between the two closes of that day.
+- No roll puts a jump in the series. The change on the day after it is the new contract's own.
+- The days that are counted as left out are just those, after the series' first, that some contract
+  has and the series doesn't.
 
-## What's only tested
-- Reading the files, and writing the series and the tables as text.
-- That a root is refused only when its files or the rule leave no series to make. Random markets are
-  compared with a day-by-day model for this, and 40 years of contracts go through the built program.
-- Matching roots, the prompt, the history, comparing and paging.
-- That contract files aren't written to, and that a crash leaves no half-written series.
+A root whose files could be read is refused in these cases, and no others:
+- A contract has no rows, a date twice or a row after its expiry, or two contracts expire together.
+- No calendar keeps the rule. If one does, it's the only one, and it's the one that's made.
+- An adjusted price would be beyond 10 billion either way.
+
+For each roll command, once its root and rule are settled:
+- The series that's saved is made with that root and that rule, from contracts that were read for
+  that root, and the calendar that's shown is that series' own.
+- Each contract keeps the name that it was read under. The calendar's heading starts with the root.
+  The series' file name has the root and the rule, and no other root or rule gives that name.
+- Only a roll saves a series. The program changes no other file, apart from the history.
+
+## Where the proofs stop
+They begin with the rows that were read, and end before a calendar or a series is turned into text.
+They don't say that the program never crashes, or cover what your pager does. These are only tested:
+- Finding a root's files, naming contracts after them, and reading their rows.
+- The text of the series, the calendar, its notes, a comparison and a refusal. On thousands of drawn
+  markets, with prices of up to eight places, each is compared with a day-by-day model.
+- That the dates, closes and gaps that are printed agree with the series' file and the contracts'.
+  Both outputs are read back, for drawn markets and for 40 years of contracts in the built program.
+- Matching roots, the prompt, the history, choosing the rules to rerun or compare, and paging.
+- That a series goes in the `--out` folder and never over a contract's file, that a refusal leaves
+  the earlier series alone, and that a crash leaves no half-written one.
+
+## What's checked as it runs
+- It won't start if series would go in the folder of contracts.
+- The limits in package.stet let it change files only in the folders for series and the history.
 
 NOTES.md has the open questions and the smaller rules.
