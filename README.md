@@ -66,7 +66,7 @@ For any contracts and any rule, whenever a calendar and a series are made:
 - The days that are counted as left out are just those, after the series' first, that some contract
   has and the series doesn't.
 
-A root whose files could be read is refused in these cases, and no others:
+The steps that turn a root's rows into a series refuse in these cases, and no others:
 - A contract has no rows, a date twice or a row after its expiry, or two contracts expire together.
 - No calendar keeps the rule. If one does, it's the only one, and it's the one that's made.
 - An adjusted price would be beyond 10 billion either way.
@@ -81,7 +81,8 @@ For each roll command, once its root and rule are settled:
 ## Where the proofs stop
 They begin with the rows that were read, and end before a calendar or a series is turned into text.
 They don't say that the program never crashes, or cover what your pager does. These are only tested:
-- Finding a root's files, naming contracts after them, and reading their rows.
+- Finding a root's files, naming contracts after them and reading their rows, and that reading and
+  saving refuse nothing that's sound.
 - The text of the series, the calendar, its notes, a comparison and a refusal. On thousands of drawn
   markets, with prices of up to eight places, each is compared with a day-by-day model.
 - That the dates, closes and gaps that are printed agree with the series' file and the contracts'.
