@@ -182,6 +182,22 @@ test "a roll takes all of its root's files, and no others" with scenarios {
   })
 }
 
+test "silver and gold, named by year and month, aren't joined in one series" with scenarios {
+  with_tool(() => {
+    write_file("data/ag2602.csv", march)
+    write_file("data/au2604.csv", april)
+    expect session("roll a 5\n") == CommandResult {
+      exit_code: 1,
+      stderr: """
+        warning: ag2602.csv is ignored, since it isn't named like crude_H26.csv or CLH26.csv
+        warning: au2604.csv is ignored, since it isn't named like crude_H26.csv or CLH26.csv
+        error: no root matches "a"; find lists them all
+
+        """,
+    }
+  })
+}
+
 test "a file's name can't drive the terminal or break the series' columns" with scenarios {
   with_tool(() => {
     write_file("data/a\u{1b}[2J,b_H26.csv", march)
