@@ -11,6 +11,32 @@ expect root("6ez2026.csv") == "6e"
 expect root(each("notes.csv", "CLH.csv", "CLA26.csv", "H26.csv", "2026.csv", "é26.csv")) is none
 expect root(each("_H26.csv", "._crude_H26.csv", "crude_H26.txt", "crude_H26", "")) is none
 
+test "a name gives its own market's root or none, and never one that another could share" (
+  letters: [u8; 3],
+  length: u8,
+  years_on: u8,
+  months_on: u8,
+) {
+  var market = ""
+  for letter in letters[..1 + Int(length) % 3] { market.push('A' + letter % 26) }
+  market = each(market, market.lower_ascii())
+  year = 1950 + Int(years_on) % 150
+  month = 1 + Int(months_on) % 12
+  code = "FGHJKMNQUVXZ"[month - 1..month]
+  (y, yy, mm) = (year % 10, (year % 100).zero_pad(2), month.zero_pad(2))
+
+  for ending in ["{code}{y}", "{code}{yy}", "{code}{year}", "_{code}{yy}", "_{yy}{mm}"] {
+    expect root("{market}{ending}.csv") == market
+  }
+
+  for ending in ["{y}{mm}", "{year}{mm}", "{year}{mm}20", "{yy}{mm}20"] {
+    expect root("{market}{ending}.csv") is none
+  }
+
+  // No reader of names can tell au2012, December 2020, from the root a in September 2012.
+  if year % 100 is not 19 | 20 { expect root("{market}{yy}{mm}.csv") is none }
+}
+
 const header = "date,open,high,low,close,volume,expiry\n"
 
 fn problem(text: Str) -> Text {
