@@ -35,6 +35,9 @@
 - A price with more than eight decimal places is refused, and never rounded.
 - No series is written if an adjusted price would be beyond 10 billion either way.
 - A CSV file whose name gives no root is ignored, with a warning at the start.
+- A name with no `_` has to end in a month's letter and a year: 6, 26, or 1900 to 2099. So
+  `au2604.csv` gives no root. `au2012.csv` and `ZN26.csv` do read that way, as the roots a and Z,
+  and need a `_` to mean anything else.
 - Series can't be written to the folder of contracts itself.
 - Each root and rule has its own series file. A roll replaces it, and one that fails leaves it alone.
 - `rerun` and `compare` read the files as they are now, and `compare` writes no series.

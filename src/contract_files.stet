@@ -25,12 +25,17 @@ pub fn parse_name(file_name: Str) -> FileName? {
 
 fn root_of_symbol(symbol: Str) -> Str? {
   month_at = try symbol.bytes.find_last_where(byte => not digits.has(byte))
-  has_year = month_at < symbol.size - 1
-  if has_year and month_codes.has(symbol[month_at].upper_ascii()) {
+  if is_year(symbol.bytes[month_at + 1..]) and month_codes.has(symbol[month_at].upper_ascii()) {
     symbol[..month_at]
   } else {
     none
   }
+}
+
+// The 2604 of au2604 isn't one. It's a year and a month, so the u is part of the root.
+fn is_year(number: [u8]) -> Bool {
+  number.size is 1 | 2
+    or (number.size == 4 and (number.starts_with("19") or number.starts_with("20")))
 }
 
 data Row {
