@@ -246,6 +246,13 @@ test "rerun does a roll again, with the same rule or another" with scenarios {
   })
 }
 
+test "rerun asks for the root of a roll that was left at that question" with scenarios {
+  with_tool(() => {
+    _ = session("roll crd 8\n")
+    expect session("rerun 1 5\n1\n") == CommandResult { stdout: root_question + five_day_output }
+  })
+}
+
 const five_against_eight = """
   A: crude, rolled on volume crossover or 5 days before expiry
   B: crude, rolled on volume crossover or 8 days before expiry
