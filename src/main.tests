@@ -253,6 +253,20 @@ test "rerun asks for the root of a roll that was left at that question" with sce
   })
 }
 
+test "rerun does just what typing the roll would, whatever its root, rule and answer"
+    with scenarios {
+  with_tool(() => {
+    write_file("data/corn_H26.csv", march)
+    root = each("crude", "crd", "CRUDE", "cr", "xyz")
+    (new_rule, rule) = each(("", "8 expiry-only"), ("5", "5"), ("99", "99"))
+    answer = each("", "2\n", "crude\n")
+
+    write_file(history_file, "roll {root} 8 expiry-only\n")
+    rerun = session("rerun 1 {new_rule}\n{answer}")
+    expect rerun == session("roll {root} {rule}\n{answer}")
+  })
+}
+
 const five_against_eight = """
   A: crude, rolled on volume crossover or 5 days before expiry
   B: crude, rolled on volume crossover or 8 days before expiry
