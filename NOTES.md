@@ -45,6 +45,7 @@
   it fails with that roll's reason.
 - The history has a roll in full, however it was reached, and has commands that failed. It leaves out
   `help`, `history`, `quit` and a repeat of the last command. If it can't be saved, there's a warning.
-- A search ignores case and shows at most nine roots. `roll` with an inexact root searches too.
+- A search ignores case and shows at most nine roots. `roll` and `rerun` search too, if the root
+  isn't exact. In piped commands, the next line is then the answer.
 - If the pager fails, the text is printed.
 - Spaces around the root in a file's name don't count.

@@ -86,11 +86,10 @@ fn Session.complete(edit self, command: Command) -> Action {
       root = @pick_root(letters)
       :roll(Request { root, rule: @choose_rule() })
     }
-    :roll(request) if @folders.roots().has(request.root) => :roll(request)
-    :roll(request) => :roll(Request { ..request, root: @pick_root(request.root) })
+    :roll(request) => :roll(Request { ..request, root: @settle_root(request.root) })
     :rerun(number, rule) => {
       earlier = @history.request(number)
-      :roll(Request { ..earlier, rule: rule else earlier.rule })
+      :roll(Request { root: @settle_root(earlier.root), rule: rule else earlier.rule })
     }
     :compare(numbers) => :compare(numbers)
     :history => :history
@@ -107,6 +106,11 @@ fn Session.ask(edit self, question: Str, default: Str) -> Text {
     :interrupted => fail Canceled {}
     :eof => fail Refusal { message: "the input ended before an answer" }
   }
+}
+
+// Searches and asks only if no root has just this name.
+fn Session.settle_root(edit self, name: Str) -> Text {
+  if @folders.roots().has(name) { name } else { @pick_root(name) }
 }
 
 fn Session.pick_root(edit self, letters: Str) -> Text {
