@@ -208,6 +208,24 @@ test "a file's name can't drive the terminal or break the series' columns" with 
   })
 }
 
+test "a file's name can't hide an error" with scenarios {
+  with_tool(() => {
+    write_file("data/crude_\u{1b}[8mK26.csv", "")
+    expect session("roll crude 5\n").stderr == "error: crude_\u{fffd}[8mK26.csv: it has no rows\n"
+  })
+}
+
+test "a file whose name would add a line to the calendar is ignored" with scenarios {
+  with_tool(() => {
+    write_file("data/crude_\nG26.csv", march.replace("02-20", "02-16").replace("02-11", "02-15"))
+    expect session("roll crude 5\n") == CommandResult {
+      stdout: five_day_output,
+      stderr: "warning: crude_\u{fffd}G26.csv is ignored, since it isn't named like crude_H26.csv"
+        + " or CLH26.csv\n",
+    }
+  })
+}
+
 test "it doesn't start without contracts, or if it would write among them" with scenarios {
   with_tool(() => {
     expect run_command("nowhere")
