@@ -6,3 +6,6 @@ limits src/main.stet
   may edit $--out, continuous, $HOME/.local/state/rollcal, $LOCALAPPDATA/rollcal, $XDG_STATE_HOME/rollcal
   may run anything  // The pager is whatever PAGER names.
   only src/output may use programs
+  // File names come from vendors, and src/output makes them safe for a terminal.
+  only src/output may use io.print_error
+  only src/output, src/line_input, src/main may use Console  // The line editor and --help draw too.

@@ -226,6 +226,21 @@ test "a file whose name would add a line to the calendar is ignored" with scenar
   })
 }
 
+test "whatever a file is called, all that's shown is plain text in the program's own lines"
+    with scenarios {
+  with_tool(() => {
+    odd = each("\u{1b}[8m", "\u{1b}]0;", "\n", "\r", "\r\n", "\t", "\u{8}", "\u{9b}", "\u{202e}")
+    name = each("a{odd}!", "a{odd}!_K26", "crude_{odd}!")
+    text = each(april, april.replace("03-20", "04-20"), march.replace("02-20", "02-16"), "")
+    write_file("data/{name}.csv", text)
+    result = session("a\n1\n7\nroll crude 7\nroll crude 6\ncompare\nhistory\n")
+    for line in (result.stdout + result.stderr).split('\n') {
+      for char in line.chars { expect not char.is_unsafe_to_print() and char != '\t' }
+      expect not line.starts_with("!")
+    }
+  })
+}
+
 test "it doesn't start without contracts, or if it would write among them" with scenarios {
   with_tool(() => {
     expect run_command("nowhere")
