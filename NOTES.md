@@ -48,4 +48,5 @@
 - A search ignores case and shows at most nine roots. `roll` and `rerun` search too, if the root
   isn't exact. In piped commands, the next line is then the answer.
 - If the pager fails, the text is printed.
-- Spaces around the root in a file's name don't count.
+- Spaces around the root in a file's name don't count. A name with a line break gives no root, and
+  other control characters are shown as �.

@@ -16,7 +16,8 @@ pub fn is_csv(file_name: Str) -> Bool {
 
 // Reads a name such as crude_2026H.csv, or an exchange's symbol such as CLH26.csv.
 pub fn parse_name(file_name: Str) -> FileName? {
-  if not is_csv(file_name) { return none }
+  // Once a name is in a calendar, its line break couldn't be told from the calendar's own.
+  if not is_csv(file_name) or file_name.has('\n') { return none }
   (contract, _) = file_name.cut_last('.')
   (before, after) = contract.cut_last('_')
   root = if after is none { try root_of_symbol(contract) } else { before }

@@ -5,6 +5,7 @@ import system
 import unicode
 import extra/prompt
 import ./commands { Refusal, Request }
+import ./output
 
 // `file` is none if the history can't be kept, which never stops the analyst's work.
 pub type History { pub readonly entries: List<Text> = [], file: Path? = none }
@@ -31,7 +32,7 @@ fn read_saved() -> History {
   History { entries: prompt.parse_history(saved, system.no_limit), file }
 }
 
-fn warn_unsaved(reason: Str) { io.print_error("warning: history won't be saved: {reason}") }
+fn warn_unsaved(reason: Str) { output.warn("history won't be saved: {reason}") }
 
 pub fn History.add(edit self, line: Str) {
   claim never uses files except [io.append_lines]

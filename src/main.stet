@@ -9,6 +9,7 @@ import user
 import ./commands { Refusal }
 import ./folders { Folders }
 import ./history
+import ./output
 import ./session { Session }
 
 // It changes no file but a series and the history, and only a roll saves a series. What the user's
@@ -40,9 +41,7 @@ fn open_folders(options: Options) -> Folders {
   }
 
   for file in opened.misnamed_files() {
-    io.print_error(
-      "warning: {file} is ignored, since it isn't named like crude_H26.csv or CLH26.csv"
-    )
+    output.warn("{file} is ignored, since it isn't named like crude_H26.csv or CLH26.csv")
   }
 
   if opened.roots().is_empty() {

@@ -1,5 +1,4 @@
 // Reads commands and carries them out.
-import io
 import unicode
 import ./calendar { Rule }
 import ./commands { Command, Refusal, Request }
@@ -8,7 +7,7 @@ import ./contracts { Market }
 import ./folders { Folders }
 import ./history { History }
 import ./line_input { LineInput }
-import ./output { page, print }
+import ./output { page, print, print_error }
 import ./search
 import ./study { Study }
 
@@ -42,7 +41,7 @@ pub fn Session.run(edit self) -> Bool {
     if line.is_blank() { continue }
     goes_on = @obey(line.trim()) catch e {
       if e is Canceled(_) { continue }
-      io.print_error("error: {e}")
+      print_error("{e}")
       has_failed = true
       continue
     }
