@@ -73,9 +73,10 @@ The steps that turn a root's rows into a series refuse in these cases, and no ot
 
 For each roll command, once its root and rule are settled:
 - The series that's saved is made with that root and that rule, from contracts that were read for
-  that root, and the calendar that's shown is that series' own.
+  that root from your folder, and the calendar that's shown is that series' own.
 - Each contract keeps the name that it was read under. The calendar's heading starts with the root.
-  The series' file name has the root and the rule, and no other root or rule gives that name.
+  The series' file name has the root and the rule, and no other root or rule gives that name. A disk
+  that ignores case still has one file for the roots CL and cl.
 - Only a roll saves a series. The program changes no other file, apart from the history.
 
 ## Where the proofs stop
@@ -88,8 +89,9 @@ They don't say that the program never crashes, or cover what your pager does. Th
 - That the dates, closes and gaps that are printed agree with the series' file and the contracts'.
   Both outputs are read back, for drawn markets and for 40 years of contracts in the built program.
 - Matching roots, the prompt, the history, choosing the rules to rerun or compare, and paging.
-- That a series goes in the `--out` folder and never over a contract's file, that a refusal leaves
-  the earlier series alone, and that a crash leaves no half-written one.
+- That the series' name is joined rightly to the `--out` folder and never leads to a contract's file,
+  that a refusal leaves the earlier series alone, and that a crash leaves no half-written one.
+- That a file's name can't drive your terminal.
 
 ## What's checked as it runs
 - It won't start if series would go in the folder of contracts.

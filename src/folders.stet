@@ -41,19 +41,21 @@ pub fn Folders.read_market(self, root: Str) -> Market {
   Market(found)
 }
 
-fn Folders.series_path(self, rolled: Study) -> Path { "{@out}/{rolled.file_name()}" }
+fn file_in(folder: Path, name: Str) -> Path { "{folder}/{name}" }
 
 // Returns the path that it wrote.
 pub fn Folders.save_series(self, rolled: Study) -> Path {
   claim never uses files except [io.make_folders, io.save]
   claim before io.save(target, contents, _) {
-    target == @series_path(rolled) and contents == rolled.series_csv().bytes
+    target == file_in(@out, rolled.file_name()) and contents == rolled.series_csv().bytes
   }
 
-  claim if succeeds { result == @series_path(rolled) and io.save returned _ }
+  claim if succeeds {
+    result == file_in(@out, rolled.file_name()) and io.save returned _
+  }
 
   io.make_folders(@out)
-  path = @series_path(rolled)
+  path = file_in(@out, rolled.file_name())
   io.save(path, rolled.series_csv())
   path
 }

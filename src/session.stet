@@ -143,8 +143,8 @@ fn Session.roll(self, request: Request) {
     folders == @folders
       and saved.root == request.root
       and saved.rule == request.rule
-      and any Folders.read_market(_, root) returned market {
-        root == request.root and saved.market == market
+      and any Folders.read_market(source, root) returned market {
+        source == @folders and root == request.root and saved.market == market
       }
   }
 
