@@ -36,6 +36,9 @@ Type a few letters of a root, pick one, and choose a rule:
 | `compare`, `compare 1 2` | Compares the latest roll's calendar with the last other rule's for that root, or two from the history. |
 | `help`, `quit` | |
 
+Any day of higher volume is a crossover, however thin the trading. If your files go back to each
+contract's listing, check the calendar's "days left", and use `expiry-only` if the rolls are too early.
+
 Tables go through your `PAGER`. Commands can also be piped in, as in
 `echo roll crude 5 | tmp/main sample`, and then the exit code is 1 if one failed. It's 2 if the
 program can't start.

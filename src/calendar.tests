@@ -35,6 +35,12 @@ test "it doesn't roll back when the volume does" {
   expect rolls(pair, by_volume(0)) == [(2, :volume)]
 }
 
+// NOTES.md asks the owner whether this is wanted.
+test "one lot against none is a crossover, even years before expiry" {
+  pair: List<Contract> = [trading("H", 700, [0, 0, 900]), trading("J", 730, [0, 1, 0])]
+  expect rolls(pair, by_volume(5)) == [(2, :volume)]
+}
+
 test "a deadline on a day that either contract misses rolls earlier" {
   every_day = [1, 2, 3, 4, 5, 6]
   expect rolls([contract("H", 9, [1, 2, 5]), contract("J", 40, every_day)], by_volume(5))

@@ -59,6 +59,16 @@ expect_text err "can't be written among the contracts"
 echo history | expect_exit 0 "$PROGRAM" data
 expect_text out '2  roll crude 4'
 
+# A contract that can't be read stops its root, and is never passed over.
+ln -s ../original data/crude_K26.csv
+echo 'roll crude 5' | expect_exit 1 "$PROGRAM" data
+expect_text err 'crude_K26.csv": access is denied'
+rm data/crude_K26.csv
+printf 'caf\351\n' > data/crude_K26.csv
+echo 'roll crude 5' | expect_exit 1 "$PROGRAM" data
+expect_text err "it isn't UTF-8 text"
+diff expected continuous/crude-5d.csv
+
 expect_exit 2 "$PROGRAM" missing
 expect_text err 'no such file or folder'
 
