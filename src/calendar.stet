@@ -5,7 +5,18 @@ import time { Date }
 import ./contracts { Amount, Bar, Contract, Market, Price }
 
 // Roll `days` calendar days before expiry, or on a volume crossover if that's used and comes first.
-pub data Rule { days: Size, uses_volume: Bool }
+pub data Rule {
+  days: Size,
+  uses_volume: Bool,
+  window: Size? = none,  // Volume counts only with this many days left, or fewer.
+}
+
+// The words that narrow the rule, as the history and headings spell them.
+pub fn Rule.words(self) -> List<Text> {
+  var words = List<Text>()
+  if @window is some(window) { words.push("within={window}") }
+  words
+}
 
 pub type Reason = volume | deadline
 
@@ -48,6 +59,11 @@ fn Rule.is_due(self, contract: Contract, date: Date) -> Bool {
   time.days_between(date, contract.expiry) <= @days
 }
 
+fn Rule.counts_volume(self, contract: Contract, date: Date) -> Bool {
+  window = @window else return @uses_volume
+  @uses_volume and time.days_between(date, contract.expiry) <= window
+}
+
 // Returns the roll out of the contract at `from`, which has been held from the day `since`. It's
 // none if the data ends before the rule calls for one.
 fn find_roll(market: Market, rule: Rule, from: Size, since: Date, data_end: Date) -> Roll? {
@@ -74,7 +90,7 @@ fn find_roll(market: Market, rule: Rule, from: Size, since: Date, data_end: Date
     invariant every i in 0..at {
       every theirs in next.bars {
         if is_chance(held, rule, since, held.bars[i], theirs) {
-          not overtakes(rule, held.bars[i], theirs)
+          not overtakes(held, rule, held.bars[i], theirs)
             and latest is some(roll)
             and held.bars[i].date <= roll.date
         }
@@ -83,7 +99,7 @@ fn find_roll(market: Market, rule: Rule, from: Size, since: Date, data_end: Date
 
     if bar.date < since or not rule.may_hold(held, bar.date) { continue }
     other = next.bar_on(bar.date) else continue
-    is_overtaken = rule.uses_volume and other.volume > bar.volume
+    is_overtaken = rule.counts_volume(held, bar.date) and other.volume > bar.volume
     latest = Roll {
       date: bar.date,
       from,

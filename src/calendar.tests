@@ -35,10 +35,25 @@ test "it doesn't roll back when the volume does" {
   expect rolls(pair, by_volume(0)) == [(2, :volume)]
 }
 
-// NOTES.md asks the owner whether this is wanted.
 test "one lot against none is a crossover, even years before expiry" {
   pair: List<Contract> = [trading("H", 700, [0, 0, 900]), trading("J", 730, [0, 1, 0])]
   expect rolls(pair, by_volume(5)) == [(2, :volume)]
+}
+
+test "volume counts from the window's first day, and not before" {
+  pair: List<Contract> = [
+    trading("H", 10, [1, 1, 1, 9, 9, 9]),
+    trading("J", 40, [5, 5, 5, 5, 5, 5]),
+  ]
+  expect rolls(pair, Rule { ..by_volume(4), window: each(9, 700) }) == [(1, :volume)]
+  expect rolls(pair, Rule { ..by_volume(4), window: 8 }) == [(2, :volume)]
+  expect rolls(pair, Rule { ..by_volume(4), window: 7 }) == [(3, :volume)]
+  expect rolls(pair, Rule { ..by_volume(4), window: 6 }) == [(6, :deadline)]
+}
+
+test "a deadline can fall back to a day before the window" {
+  pair: List<Contract> = [contract("H", 9, [1, 2, 5]), contract("J", 40, [1, 2, 5], volume: 9)]
+  expect rolls(pair, Rule { ..by_volume(5), window: 5 }) == [(2, :deadline)]
 }
 
 test "a deadline on a day that either contract misses rolls earlier" {

@@ -56,8 +56,12 @@ spec fn is_chance(held: Contract, rule: Rule, since: Date, ours: Bar, theirs: Ba
   ours.date == theirs.date and since <= ours.date and days_left(held, ours.date) >= rule.days
 }
 
-spec fn overtakes(rule: Rule, ours: Bar, theirs: Bar) -> Bool {
-  rule.uses_volume and theirs.volume > ours.volume
+spec fn is_in_window(held: Contract, rule: Rule, date: Date) -> Bool {
+  if rule.window is some(window) { days_left(held, date) <= window }
+}
+
+spec fn overtakes(held: Contract, rule: Rule, ours: Bar, theirs: Bar) -> Bool {
+  rule.uses_volume and is_in_window(held, rule, ours.date) and theirs.volume > ours.volume
 }
 
 spec fn data_reaches_deadline(market: Market, rule: Rule, held: Contract) -> Bool {
@@ -74,9 +78,9 @@ spec fn is_first_due(market: Market, rule: Rule, since: Date, roll: Roll) -> Boo
       every theirs in market.contracts[roll.from + 1].bars {
         if is_chance(held, rule, since, ours, theirs) {
           if ours.date < roll.date {
-            not overtakes(rule, ours, theirs)
+            not overtakes(held, rule, ours, theirs)
           } else if ours.date == roll.date {
-            overtakes(rule, ours, theirs) == (roll.reason is :volume)
+            overtakes(held, rule, ours, theirs) == (roll.reason is :volume)
           } else {
             roll.reason is :volume
           }
@@ -91,7 +95,7 @@ spec fn is_not_yet_due(market: Market, rule: Rule, from: Int, since: Date) -> Bo
   held = market.contracts[from]
   not data_reaches_deadline(market, rule, held) and every ours in held.bars {
     every theirs in market.contracts[from + 1].bars {
-      not (is_chance(held, rule, since, ours, theirs) and overtakes(rule, ours, theirs))
+      not (is_chance(held, rule, since, ours, theirs) and overtakes(held, rule, ours, theirs))
     }
   }
 }

@@ -29,10 +29,13 @@ pub const help_text = """
   help             show this
   quit             leave
   A RULE is a number of calendar days before expiry. "5" rolls then, or on volume crossover if that
-  comes first. "5 expiry-only" ignores volume.
+  comes first. These words can follow the number, in any order:
+  expiry-only      ignore volume
+  within=W         count volume only with W or fewer calendar days left to expiry
   """
 
 const expiry_only = "expiry-only"
+const rule_form = "the days can be followed by expiry-only or within=W"
 
 // Returns what comes before the last word, and that word.
 fn split_last_word(text: Str) -> (Str, Str) {
@@ -40,27 +43,62 @@ fn split_last_word(text: Str) -> (Str, Str) {
   if last is some(word) { (before.trim(), word) } else { ("", before) }
 }
 
-// Takes a rule off the end of the text, so that a root can have spaces and digits in it.
-fn split_rule(text: Str) -> (Str, Rule)? {
-  (before, last) = split_last_word(text)
-  uses_volume = last != expiry_only
-  (rest, days) = if uses_volume { (before, last) } else { split_last_word(before) }
-  (rest, Rule { days: try parse_number(days), uses_volume })
-}
-
 fn usage(form: Str) -> Refusal { Refusal { message: "write it as {form}" } }
 
 pub fn parse_rule(text: Str) -> Rule {
-  if split_rule(text) is some((rest, rule)) and rest.is_empty() { return rule }
-  fail Refusal { message: "a rule is a number of days, as in 5 or 5 {expiry_only}" }
-}
+  words = text.words().list()
+  days = parse_number(words.first() else "")
+    else fail Refusal { message: "a rule is a number of days, as in 5 or 5 {expiry_only}" }
 
-fn parse_roll(arguments: Str) -> Request {
-  if split_rule(arguments) is some((root, rule)) and not root.is_empty() {
-    return Request { root, rule }
+  var rule = Rule { days, uses_volume: true }, given = Set<Text>()
+  for word in words[1..] {
+    (name, value) = word.cut('=')
+    if given.has(name) {
+      fail Refusal { message: "{name} is given twice; give it once" }
+    }
+
+    given.add(name)
+    match name {
+      "expiry-only" if value is none => rule.uses_volume = false
+      "within" => rule.window = parse_window(value else "", days)
+      else => fail Refusal { message: "\"{word}\" isn't part of a rule; {rule_form}" }
+    }
   }
 
-  fail usage("roll ROOT DAYS, or roll ROOT DAYS {expiry_only}")
+  if not rule.uses_volume and given.has("within") {
+    fail Refusal {
+      message: "within is about volume, which {expiry_only} ignores; drop one of them",
+    }
+  }
+
+  rule
+}
+
+fn parse_window(value: Str, days: Size) -> Size {
+  window = parse_number(value)
+    else fail Refusal { message: "within needs a number of days, as in within=30" }
+  if window < days {
+    fail Refusal { message: "within has to be at least the rule's days, which are {days}" }
+  }
+
+  window
+}
+
+// The rule starts at the last number, so that a root can have spaces and digits in it.
+fn parse_roll(arguments: Str) -> Request {
+  var rest = arguments
+  loop {
+    (root, word) = split_last_word(rest)
+    if root.is_empty() {
+      fail usage("roll ROOT DAYS, or roll ROOT DAYS {expiry_only}")
+    }
+
+    if parse_number(word) is not none {
+      return Request { root, rule: parse_rule(arguments.trim_prefix(root)) }
+    }
+
+    rest = root
+  }
 }
 
 fn parse_number(word: Str) -> Size? { Size.of(try word.parse_digits(10)) }
@@ -96,7 +134,8 @@ pub fn parse(line: Str) -> Command {
 
 // The command that makes this request, as the history keeps it.
 pub fn Request.line(self) -> Text {
-  "roll {@root} {@rule.days}{if @rule.uses_volume { "" } else { " {expiry_only}" }}"
+  start = "roll {@root} {@rule.days}{if @rule.uses_volume { "" } else { " {expiry_only}" }}"
+  ([start] + @rule.words()).join(" ")
 }
 
 // Returns none if the line isn't a well-formed roll command.

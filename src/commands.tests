@@ -23,7 +23,51 @@ expect parse("compare") == :compare(none)
 expect parse("compare 4  2") == :compare((4, 2))
 expect parse(each("compare 1", "compare 1 x", "compare 1 2 3")) fails Refusal { .. }
 
-test "a request in the history reads back the same" (root: Text, rule: Rule) {
+expect parse("roll sp 500 10  within=010")
+  == :roll(Request { root: "sp 500", rule: Rule { days: 10, uses_volume: true, window: 10 } })
+
+expect parse("roll a within=9 5") == :roll(request("a within=9", 5))
+
+// Returns the rule as the history spells it, or why it's refused. It's the same wherever it's
+// typed.
+fn spelled(typed: Str) -> Text {
+  rule = parse_rule(typed) catch e {
+    expect parse(each("roll c {typed}", "rerun 1 {typed}")) fails Refusal { message: e.message }
+    return e.message
+  }
+
+  expect parse("roll c {typed}") == :roll(Request { root: "c", rule })
+  expect parse("rerun 1 {typed}") == :rerun(1, rule)
+  Request { root: "c", rule }.line().trim_prefix("roll c ")
+}
+
+test "within is a number, and no less than the days" {
+  expect spelled("5 within=030") == "5 within=30"
+  expect spelled("0 within=0") == "0 within=0"
+  expect spelled("5 within=4") == "within has to be at least the rule's days, which are 5"
+  expect spelled(
+    "5 within{each("", "=", "=ten", "=-9", "=+9", "=9.5", "=9=9", "=99999999999999999999")}"
+  ) == "within needs a number of days, as in within=30"
+}
+
+test "a word can't be repeated, unknown or at odds with another" {
+  expect spelled("5 within=9 within=9") == "within is given twice; give it once"
+  expect spelled("5 expiry-only expiry-only") == "expiry-only is given twice; give it once"
+  expect spelled(each("5 within=9 expiry-only", "5 expiry-only within=9"))
+    == "within is about volume, which expiry-only ignores; drop one of them"
+  word = each("soon", "Within=9", "expiry-only=1", "=9")
+  expect spelled("5 {word}") == "\"{word}\" isn't part of a rule; {rule_form}"
+}
+
+test "a request in the history reads back the same" (
+  root: Text,
+  days: Size,
+  uses_volume: Bool,
+  window: Size?,
+) {
+  var rule = Rule { days, uses_volume }
+  if uses_volume { rule.window = window.map(drawn => max(drawn, days)) }
+
   // A root is what's left of a file's name once it's trimmed, and is never blank.
   original = Request { root: if root.is_blank() { "5 expiry-only" } else { root.trim() }, rule }
   expect as_request(original.line()) == original

@@ -44,7 +44,16 @@ pub fn random_files(edit rng: random.Rng) -> List<File> {
 }
 
 pub fn random_rule(edit rng: random.Rng) -> Rule {
-  Rule { days: rng.below(7), uses_volume: rng.below(3) > 0 }
+  var rule = Rule { days: rng.below(7), uses_volume: rng.below(3) > 0 }
+  if rule.uses_volume and rng.below(3) == 0 { rule.window = rule.days + rng.below(8) }
+  rule
+}
+
+// The rule's words after `expiry-only`, in the order that the program has to show them.
+pub fn later_words(rule: Rule) -> List<Text> {
+  var words = List<Text>()
+  if rule.window is some(window) { words.push("within={window}") }
+  words
 }
 
 // The fewest decimal places that show the price exactly.

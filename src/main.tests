@@ -3,7 +3,7 @@ import exec { Script }
 import random
 import server/scenarios { CommandResult, HostProcess, read_file, run_command, write_file }
 import ./audit
-import ./drawn_markets { random_files, random_rule }
+import ./drawn_markets { later_words, random_files, random_rule }
 
 const march = """
   date,open,high,low,close,volume,expiry
@@ -67,7 +67,9 @@ test "on drawn markets, the printed calendar explains the series beside it" with
     for number in 0..150 {
       (files, rule) = (random_files(edit rng), random_rule(edit rng))
       for file in files { write_file("drawn{number}/{file.name}.csv", file.text()) }
-      (typed, suffix) = if rule.uses_volume { ("", "") } else { (" expiry-only", "-expiry-only") }
+      typed = (if rule.uses_volume { "" } else { " expiry-only" })
+        + later_words(rule).map(word => " {word}").join("")
+      suffix = typed.replace(" ", "-").replace("=", "")
       result = run_command("drawn{number} --out out{number}", input: "roll c {rule.days}{typed}")
       written = read_file("out{number}/c-{rule.days}d{suffix}.csv")
       expect (result.exit_code == 0) == (written is not none)

@@ -4,7 +4,7 @@ import random
 import ./calendar { Rule }
 import ./comparison
 import ./drawn_markets {
-  File, Quote, decimal, places_needed, random_files, random_rule, read_market,
+  File, Quote, decimal, later_words, places_needed, random_files, random_rule, read_market,
 }
 import ./samples { day }
 import ./study { Study }
@@ -20,6 +20,13 @@ data Walk { first: Int, rows: List<Row>, switches: List<Switch> }
 data Stuck { message: Text }
 
 fn last_day(files: [File]) -> Int { files.flat_map(file => file.quotes.keys()).max() else 0 }
+
+fn is_crossover(held: File, next: File, rule: Rule, today: Int) -> Bool {
+  if rule.window is some(window) and today < held.expiry - window { return false }
+  held.quotes.get(today) is some(ours)
+    and next.quotes.get(today) is some(theirs)
+    and theirs.volume > ours.volume
+}
 
 fn walk(files: [File], rule: Rule) -> Walk {
   data_end = last_day(files)
@@ -39,7 +46,7 @@ fn walk(files: [File], rule: Rule) -> Walk {
         has_later_chance =
           held.quotes.any((later, _) => today < later <= deadline and next.quotes.has(later))
         is_last_chance = deadline <= data_end and not has_later_chance
-        is_by_volume = rule.uses_volume and theirs.volume > ours.volume
+        is_by_volume = rule.uses_volume and is_crossover(held, next, rule, today)
         if is_last_chance or is_by_volume {
           for edit row in rows { row.adjustment += theirs.close - ours.close }
           switches.push(Switch {
@@ -76,11 +83,13 @@ fn Walk.series(self) -> Text {
 
 fn title(rule: Rule) -> Text {
   days = if rule.days == 1 { "1 day" } else { "{rule.days} days" }
+  words = later_words(rule).join(" ")
+  ending = if words.is_empty() { "" } else { " ({words})" }
   if rule.uses_volume {
-    return "c, rolled on volume crossover or {days} before expiry"
+    return "c, rolled on volume crossover or {days} before expiry{ending}"
   }
 
-  "c, rolled {days} before expiry, ignoring volume"
+  "c, rolled {days} before expiry, ignoring volume{ending}"
 }
 
 // All of a table's prices have the places that its longest close needs.

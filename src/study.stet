@@ -84,10 +84,16 @@ pub fn Study.new(root: Str, rule: Rule, take market: Market) -> Study {
 
 // Each rule has its own file, so that a rerun doesn't replace the series that it's compared with.
 pub fn Study.file_name(self) -> Text {
-  claim if @rule.uses_volume { result == "{@root}-{@rule.days}d.csv" }
-  claim if not @rule.uses_volume { result == "{@root}-{@rule.days}d-expiry-only.csv" }
+  claim if @rule.uses_volume { result == "{@root}-{@rule.days}d{name_ending(@rule)}.csv" }
+  claim if not @rule.uses_volume {
+    result == "{@root}-{@rule.days}d-expiry-only{name_ending(@rule)}.csv"
+  }
 
-  "{@root}-{@rule.days}d{if @rule.uses_volume { "" } else { "-expiry-only" }}.csv"
+  "{@root}-{@rule.days}d{if @rule.uses_volume { "" } else { "-expiry-only" }}{name_ending(@rule)}.csv"
+}
+
+fn name_ending(rule: Rule) -> Text {
+  if rule.window is some(window) { "-within{window}" } else { "" }
 }
 
 pub fn Study.day_count(self) -> Int { @legs.sum(leg => leg.bars.size) }
@@ -111,7 +117,14 @@ pub fn Study.series_csv(self) -> Text {
 
 pub fn describe(rule: Rule) -> Text {
   deadline = "{rule.days.with_noun("day", "days")} before expiry"
-  if rule.uses_volume { "on volume crossover or {deadline}" } else { "{deadline}, ignoring volume" }
+  timing = if rule.uses_volume {
+    "on volume crossover or {deadline}"
+  } else {
+    "{deadline}, ignoring volume"
+  }
+
+  words = rule.words()
+  if words.is_empty() { timing } else { "{timing} ({words.join(" ")})" }
 }
 
 pub fn Study.calendar_text(self) -> Text {
