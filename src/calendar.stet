@@ -4,17 +4,21 @@ part calendar_rules, calendar_proofs
 import time { Date }
 import ./contracts { Amount, Bar, Contract, Market, Price }
 
+pub type RunLength = Size where it >= 1
+
 // Roll `days` calendar days before expiry, or on a volume crossover if that's used and comes first.
 pub data Rule {
   days: Size,
   uses_volume: Bool,
-  window: Size? = none,  // Volume counts only with this many days left, or fewer.
+  window: Size? = none,    // Volume counts only with this many days left, or fewer.
+  confirm: RunLength = 1,  // The next contract's volume has to be higher on this many days running.
 }
 
 // The words that narrow the rule, as the history and headings spell them.
 pub fn Rule.words(self) -> List<Text> {
   var words = List<Text>()
   if @window is some(window) { words.push("within={window}") }
+  if @confirm > 1 { words.push("confirm={@confirm}") }
   words
 }
 
@@ -78,8 +82,9 @@ fn find_roll(market: Market, rule: Rule, from: Size, since: Date, data_end: Date
 
   held = market.contracts[from]
   next = market.contracts[from + 1]
-  var latest: Roll? = none
+  var latest: Roll? = none, run = 0
   for at, bar in held.bars {
+    invariant run == run_after(held, next, rule, at)
     invariant if latest is some(roll) {
       roll.from == from
         and roll.reason is :deadline
@@ -90,16 +95,22 @@ fn find_roll(market: Market, rule: Rule, from: Size, since: Date, data_end: Date
     invariant every i in 0..at {
       every theirs in next.bars {
         if is_chance(held, rule, since, held.bars[i], theirs) {
-          not overtakes(held, rule, held.bars[i], theirs)
+          not overtakes(held, next, rule, i)
             and latest is some(roll)
             and held.bars[i].date <= roll.date
         }
       }
     }
 
-    if bar.date < since or not rule.may_hold(held, bar.date) { continue }
     other = next.bar_on(bar.date) else continue
-    is_overtaken = rule.counts_volume(held, bar.date) and other.volume > bar.volume
+
+    // Days before `since` count toward the run too.
+    if rule.counts_volume(held, bar.date) {
+      run = if other.volume > bar.volume { run + 1 } else { 0 }
+    }
+
+    if bar.date < since or not rule.may_hold(held, bar.date) { continue }
+    is_overtaken = run >= rule.confirm
     latest = Roll {
       date: bar.date,
       from,

@@ -56,6 +56,41 @@ test "a deadline can fall back to a day before the window" {
   expect rolls(pair, Rule { ..by_volume(5), window: 5 }) == [(2, :deadline)]
 }
 
+test "a tie or lower volume breaks a run, and the deadline doesn't wait for one" {
+  pair: List<Contract> = [
+    trading("H", 10, [1, 1, each(5, 6), 1, 1, 1, 1]),
+    trading("J", 40, [5, 5, 5, 5, 5, 5, 5]),
+  ]
+  expect rolls(pair, Rule { ..by_volume(3), confirm: 2 }) == [(2, :volume)]
+  expect rolls(pair, Rule { ..by_volume(3), confirm: 3 }) == [(6, :volume)]
+  expect rolls(pair, Rule { ..by_volume(3), confirm: 4 }) == [(7, :volume)]
+  expect rolls(pair, Rule { ..by_volume(4), confirm: 4 }) == [(6, :deadline)]
+}
+
+test "a day that either file lacks neither breaks a run nor adds to it" {
+  pair: List<Contract> = [
+    contract("H", 30, [1, 2, 4, 6]),
+    contract("J", 40, [1, 3, 4, 6], volume: 9),
+  ]
+  expect rolls(pair, Rule { ..by_volume(5), confirm: 2 }) == [(4, :volume)]
+  expect rolls(pair, Rule { ..by_volume(5), confirm: 4 }) == []
+}
+
+test "a run starts no earlier than the window" {
+  days = [1, 2, 3, 4, 5]
+  pair: List<Contract> = [contract("H", 10, days), contract("J", 40, days, volume: 9)]
+  expect rolls(pair, Rule { ..by_volume(0), window: 7, confirm: 2 }) == [(4, :volume)]
+}
+
+test "days before entry count toward a run, which has to last until a day that both files have" {
+  held: List<Contract> = [trading("G", 5, [9, 9, 9]), trading("H", 30, [1, 1, 1, 1, 1])]
+  rule = Rule { ..by_volume(2), confirm: 2 }
+  expect rolls(held + [trading("J", 60, [5, 5, 5, 5, 5])], rule) == [(3, :deadline), (3, :volume)]
+  expect rolls(held + [trading("J", 60, [5, 5, 1, 5, 5])], rule) == [(3, :deadline), (5, :volume)]
+  expect rolls(held + [contract("J", 60, [1, 2, 4], volume: 5)], rule)
+    == [(3, :deadline), (4, :volume)]
+}
+
 test "a deadline on a day that either contract misses rolls earlier" {
   every_day = [1, 2, 3, 4, 5, 6]
   expect rolls([contract("H", 9, [1, 2, 5]), contract("J", 40, every_day)], by_volume(5))

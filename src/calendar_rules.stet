@@ -60,8 +60,24 @@ spec fn is_in_window(held: Contract, rule: Rule, date: Date) -> Bool {
   if rule.window is some(window) { days_left(held, date) <= window }
 }
 
-spec fn overtakes(held: Contract, rule: Rule, ours: Bar, theirs: Bar) -> Bool {
-  rule.uses_volume and is_in_window(held, rule, ours.date) and theirs.volume > ours.volume
+// The number of days running on which the next contract's volume was higher, as of the held one's
+// first `rows` rows. A day that the next lacks, or that's outside the window, changes nothing.
+spec fn run_after(held: Contract, next: Contract, rule: Rule, rows: Int) -> Int {
+  if not rule.uses_volume or not 0 < rows <= held.bars.size { return 0 }
+  ours = held.bars[rows - 1]
+  before = run_after(held, next, rule, rows - 1)
+  is_shared = any theirs in next.bars { theirs.date == ours.date }
+  if not is_shared or not is_in_window(held, rule, ours.date) { return before }
+  if is_outtraded(ours, next) { before + 1 } else { 0 }
+}
+
+spec fn is_outtraded(ours: Bar, next: Contract) -> Bool {
+  any theirs in next.bars { theirs.date == ours.date and theirs.volume > ours.volume }
+}
+
+// The run is long enough on the day of the held contract's row `at`.
+spec fn overtakes(held: Contract, next: Contract, rule: Rule, at: Int) -> Bool {
+  run_after(held, next, rule, at + 1) >= rule.confirm
 }
 
 spec fn data_reaches_deadline(market: Market, rule: Rule, held: Contract) -> Bool {
@@ -72,15 +88,16 @@ spec fn data_reaches_deadline(market: Market, rule: Rule, held: Contract) -> Boo
 spec fn is_first_due(market: Market, rule: Rule, since: Date, roll: Roll) -> Bool {
   if roll.from + 1 >= market.contracts.size { return false }
   held = market.contracts[roll.from]
+  next = market.contracts[roll.from + 1]
   since <= roll.date
     and (roll.reason is :volume or data_reaches_deadline(market, rule, held))
-    and every ours in held.bars {
-      every theirs in market.contracts[roll.from + 1].bars {
+    and every at, ours in held.bars {
+      every theirs in next.bars {
         if is_chance(held, rule, since, ours, theirs) {
           if ours.date < roll.date {
-            not overtakes(held, rule, ours, theirs)
+            not overtakes(held, next, rule, at)
           } else if ours.date == roll.date {
-            overtakes(held, rule, ours, theirs) == (roll.reason is :volume)
+            overtakes(held, next, rule, at) == (roll.reason is :volume)
           } else {
             roll.reason is :volume
           }
@@ -93,9 +110,10 @@ spec fn is_first_due(market: Market, rule: Rule, since: Date, roll: Roll) -> Boo
 spec fn is_not_yet_due(market: Market, rule: Rule, from: Int, since: Date) -> Bool {
   if not 0 <= from < market.contracts.size - 1 { return false }
   held = market.contracts[from]
-  not data_reaches_deadline(market, rule, held) and every ours in held.bars {
-    every theirs in market.contracts[from + 1].bars {
-      not (is_chance(held, rule, since, ours, theirs) and overtakes(held, rule, ours, theirs))
+  next = market.contracts[from + 1]
+  not data_reaches_deadline(market, rule, held) and every at, ours in held.bars {
+    every theirs in next.bars {
+      not (is_chance(held, rule, since, ours, theirs) and overtakes(held, next, rule, at))
     }
   }
 }

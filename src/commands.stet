@@ -1,5 +1,5 @@
 // The commands that the analyst types.
-import ./calendar { Rule }
+import ./calendar { Rule, RunLength }
 
 pub data Request { root: Text, rule: Rule }
 
@@ -32,10 +32,11 @@ pub const help_text = """
   comes first. These words can follow the number, in any order:
   expiry-only      ignore volume
   within=W         count volume only with W or fewer calendar days left to expiry
+  confirm=K        wait until the next contract's volume has been higher on K days running
   """
 
 const expiry_only = "expiry-only"
-const rule_form = "the days can be followed by expiry-only or within=W"
+const rule_form = "the days can be followed by expiry-only, within=W or confirm=K"
 
 // Returns what comes before the last word, and that word.
 fn split_last_word(text: Str) -> (Str, Str) {
@@ -61,13 +62,16 @@ pub fn parse_rule(text: Str) -> Rule {
     match name {
       "expiry-only" if value is none => rule.uses_volume = false
       "within" => rule.window = parse_window(value else "", days)
+      "confirm" => rule.confirm = parse_confirm(value else "")
       else => fail Refusal { message: "\"{word}\" isn't part of a rule; {rule_form}" }
     }
   }
 
-  if not rule.uses_volume and given.has("within") {
-    fail Refusal {
-      message: "within is about volume, which {expiry_only} ignores; drop one of them",
+  for name in ["within", "confirm"] {
+    if not rule.uses_volume and given.has(name) {
+      fail Refusal {
+        message: "{name} is about volume, which {expiry_only} ignores; drop one of them",
+      }
     }
   }
 
@@ -82,6 +86,11 @@ fn parse_window(value: Str, days: Size) -> Size {
   }
 
   window
+}
+
+fn parse_confirm(value: Str) -> RunLength {
+  RunLength.of(parse_number(value) else 0)
+    else fail Refusal { message: "confirm needs a number of days from 1 up, as in confirm=2" }
 }
 
 // The rule starts at the last number, so that a root can have spaces and digits in it.

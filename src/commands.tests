@@ -50,6 +50,17 @@ test "within is a number, and no less than the days" {
   ) == "within needs a number of days, as in within=30"
 }
 
+test "confirm is a number from 1 up, and 1 is dropped" {
+  expect spelled("5 confirm=2 within=10") == "5 within=10 confirm=2"
+  expect parse_rule("5 confirm={each("1", "01")}") == parse_rule("5")
+  expect spelled("5 confirm=1") == "5"
+  expect spelled("5 confirm{each("", "=", "=0", "=-1", "=two", "=99999999999999999999")}")
+    == "confirm needs a number of days from 1 up, as in confirm=2"
+  expect spelled("5 confirm=1 confirm=2") == "confirm is given twice; give it once"
+  expect spelled("5 expiry-only confirm={each(1, 2)}")
+    == "confirm is about volume, which expiry-only ignores; drop one of them"
+}
+
 test "a word can't be repeated, unknown or at odds with another" {
   expect spelled("5 within=9 within=9") == "within is given twice; give it once"
   expect spelled("5 expiry-only expiry-only") == "expiry-only is given twice; give it once"
@@ -64,9 +75,13 @@ test "a request in the history reads back the same" (
   days: Size,
   uses_volume: Bool,
   window: Size?,
+  confirm: RunLength,
 ) {
   var rule = Rule { days, uses_volume }
-  if uses_volume { rule.window = window.map(drawn => max(drawn, days)) }
+  if uses_volume {
+    rule.window = window.map(drawn => max(drawn, days))
+    rule.confirm = confirm
+  }
 
   // A root is what's left of a file's name once it's trimmed, and is never blank.
   original = Request { root: if root.is_blank() { "5 expiry-only" } else { root.trim() }, rule }

@@ -20,6 +20,7 @@ pub data File { name: Text, expiry: Int, quotes: Map<Int, Quote> }
 pub fn random_files(edit rng: random.Rng) -> List<File> {
   var files = List<File>(), expiry = 2, tick = ticks[rng.below(ticks.size)]
   data_end = 3 + rng.below(40)
+  trend = if rng.below(3) == 0 { 1 } else { -1 }  // Long runs need later contracts to be busier.
   for number in 0..1 + rng.below(5) {
     expiry += 1 + rng.below(8)
     if rng.below(4) == 0 { tick = ticks[rng.below(ticks.size)] }
@@ -33,7 +34,7 @@ pub fn random_files(edit rng: random.Rng) -> List<File> {
         high: close + rng.below(4) * tick,
         low: close - (2 + rng.below(3)) * tick,
         close,
-        volume: rng.below(4) + 5 - number,
+        volume: rng.below(4) + 5 + trend * number,
       }
     }
 
@@ -46,6 +47,7 @@ pub fn random_files(edit rng: random.Rng) -> List<File> {
 pub fn random_rule(edit rng: random.Rng) -> Rule {
   var rule = Rule { days: rng.below(7), uses_volume: rng.below(3) > 0 }
   if rule.uses_volume and rng.below(3) == 0 { rule.window = rule.days + rng.below(8) }
+  if rule.uses_volume and rng.below(2) == 0 { rule.confirm = 2 + rng.below(2) }
   rule
 }
 
@@ -53,6 +55,7 @@ pub fn random_rule(edit rng: random.Rng) -> Rule {
 pub fn later_words(rule: Rule) -> List<Text> {
   var words = List<Text>()
   if rule.window is some(window) { words.push("within={window}") }
+  if rule.confirm != 1 { words.push("confirm={rule.confirm}") }
   words
 }
 

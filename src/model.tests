@@ -21,11 +21,17 @@ data Stuck { message: Text }
 
 fn last_day(files: [File]) -> Int { files.flat_map(file => file.quotes.keys()).max() else 0 }
 
+// Looks back from today over the days that count.
 fn is_crossover(held: File, next: File, rule: Rule, today: Int) -> Bool {
-  if rule.window is some(window) and today < held.expiry - window { return false }
-  held.quotes.get(today) is some(ours)
-    and next.quotes.get(today) is some(theirs)
-    and theirs.volume > ours.volume
+  opens = if rule.window is some(window) { held.expiry - window } else { 1 }
+  var was_higher = List<Bool>()
+  for earlier in opens..=today {
+    if held.quotes.get(earlier) is some(ours) and next.quotes.get(earlier) is some(theirs) {
+      was_higher.push(theirs.volume > ours.volume)
+    }
+  }
+
+  was_higher.last_items(rule.confirm).count(higher => higher) == rule.confirm
 }
 
 fn walk(files: [File], rule: Rule) -> Walk {
@@ -194,6 +200,39 @@ test "a roll matches the model for any seed" (seed: Int) {
   files = random_files(edit rng)
   rule = random_rule(edit rng)
   expect actual_roll(files, rule) == expected_roll(files, rule)
+}
+
+// The program's rolls on or before this day.
+fn rolls_until(files: [File], rule: Rule, last: Int) -> List<calendar.Roll> {
+  calendar.plan(read_market(files), rule).rolls.filter(roll => roll.date <= day(last))
+}
+
+test "no roll depends on a later day's volume" {
+  var rng = random.new(4), confirmed = 0
+  for _ in 0..2000 {
+    (files, rule, last) = (random_files(edit rng), random_rule(edit rng), 1 + rng.below(15))
+    var changed = copy files
+    for edit file in changed {
+      for today in file.quotes.keys() {
+        if today > last and edit file.quotes.get(today) is some(quote) {
+          quote.volume = rng.below(9)
+        }
+      }
+    }
+
+    // A later roll can leave either market with no calendar.
+    (before, after) = (
+      rolls_until(files, rule, last),
+      rolls_until(changed, rule, last),
+    ) catch calendar.NoCalendar(_) {
+      continue
+    }
+
+    expect before == after
+    if rule.confirm > 1 { confirmed += before.count(roll => roll.reason is :volume) }
+  }
+
+  expect confirmed > 30
 }
 
 fn comparison_cells(found: Switch?, places: Int) -> Text {

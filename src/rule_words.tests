@@ -52,3 +52,117 @@ test "a window keeps a stray lot from setting off a roll" with scenarios {
     }
   })
 }
+
+// April leads on the 5th, ties on the 6th and the 12th, and has no row for the 10th.
+const close_march = """
+  date,open,high,low,close,volume,expiry
+  2026-02-05,70.00,71.00,69.00,70.00,500,2026-02-20
+  2026-02-06,70.25,71.25,69.25,70.25,500,2026-02-20
+  2026-02-09,70.50,71.50,69.50,70.50,450,2026-02-20
+  2026-02-10,70.75,71.75,69.75,70.75,440,2026-02-20
+  2026-02-11,71.00,72.00,70.00,71.00,400,2026-02-20
+  2026-02-12,71.25,72.25,70.25,71.25,390,2026-02-20
+  2026-02-13,71.50,72.50,70.50,71.50,380,2026-02-20
+  2026-02-17,71.00,72.00,70.00,71.00,100,2026-02-20
+  """
+
+const close_april = """
+  date,open,high,low,close,volume,expiry
+  2026-02-05,71.00,72.00,70.00,71.00,600,2026-03-20
+  2026-02-06,71.25,72.25,70.25,71.25,500,2026-03-20
+  2026-02-09,71.75,72.75,70.75,71.75,550,2026-03-20
+  2026-02-11,72.50,73.50,71.50,72.50,700,2026-03-20
+  2026-02-12,73.00,74.00,72.00,73.00,380,2026-03-20
+  2026-02-13,73.50,74.50,72.50,73.50,900,2026-03-20
+  2026-02-17,73.25,74.25,72.25,73.25,950,2026-03-20
+  """
+
+test "a crossover waits to be confirmed, but not past the deadline" with scenarios {
+  with_files([("crude_H26", close_march), ("crude_J26", close_april)], () => {
+    expect session("roll crude 5 confirm=2\nroll crude 5 confirm=3\ncompare\n") == CommandResult {
+      stdout: """
+        crude, rolled on volume crossover or 5 days before expiry (confirm=2)
+        date        from       to         reason  days left  old close  new close   gap
+        2026-02-11  crude_H26  crude_J26  volume          9       71.0       72.5  +1.5
+        Wrote 8 days to continuous/crude-5d-confirm2.csv
+        crude, rolled on volume crossover or 5 days before expiry (confirm=3)
+        date        from       to         reason    days left  old close  new close   gap
+        2026-02-13  crude_H26  crude_J26  deadline          7       71.5       73.5  +2.0
+        Wrote 8 days to continuous/crude-5d-confirm3.csv
+        A: crude, rolled on volume crossover or 5 days before expiry (confirm=2)
+        B: crude, rolled on volume crossover or 5 days before expiry (confirm=3)
+        from       to         date A      reason   gap  date B      reason     gap  B - A
+        crude_H26  crude_J26  2026-02-11  volume  +1.5  2026-02-13  deadline  +2.0    +2d
+        They differ on 1 of 1 roll.
+
+        """,
+    }
+  })
+}
+
+test "the words can answer the question, and are shown in one spelling" with scenarios {
+  with_files(stray_lot, () => {
+    expect session("crd\n1\n5 confirm=2 within=10\nroll crude 5 confirm=1\n") == CommandResult {
+      stdout: """
+        1  crude  2 contracts
+        Which root? [1]
+        How many days before expiry? Add expiry-only to ignore volume. [5]
+        crude, rolled on volume crossover or 5 days before expiry (within=10 confirm=2)
+        date        from       to         reason  days left  old close  new close   gap
+        2026-02-11  crude_H26  crude_J26  volume          9       71.0       72.5  +1.5
+        Wrote 4 days to continuous/crude-5d-within10-confirm2.csv
+        crude, rolled on volume crossover or 5 days before expiry
+        date        from       to         reason  days left  old close  new close    gap
+        2025-11-03  crude_H26  crude_J26  volume        109      68.00      68.25  +0.25
+        Wrote 4 days to continuous/crude-5d.csv
+
+        """,
+    }
+  })
+}
+
+// March hardly trades.
+const gold_february = """
+  date,open,high,low,close,volume,expiry
+  2026-02-18,2900.5,2901.5,2899.5,2900.5,900,2026-02-25
+  2026-02-19,2905.5,2906.5,2904.5,2905.5,800,2026-02-25
+  2026-02-20,2910.0,2911.0,2909.0,2910.0,300,2026-02-25
+  2026-02-23,2912.0,2913.0,2911.0,2912.0,50,2026-02-25
+  """
+
+const gold_march = """
+  date,open,high,low,close,volume,expiry
+  2026-02-18,2910.0,2911.0,2909.0,2910.0,8,2026-03-27
+  2026-02-19,2915.5,2916.5,2914.5,2915.5,9,2026-03-27
+  2026-02-20,2920.5,2921.5,2919.5,2920.5,7,2026-03-27
+  2026-02-23,2923.0,2924.0,2922.0,2923.0,5,2026-03-27
+  """
+
+const gold_april = """
+  date,open,high,low,close,volume,expiry
+  2026-02-18,2920.5,2921.5,2919.5,2920.5,600,2026-04-28
+  2026-02-19,2926.0,2927.0,2925.0,2926.0,700,2026-04-28
+  2026-02-20,2931.5,2932.5,2930.5,2931.5,1200,2026-04-28
+  2026-02-23,2934.0,2935.0,2933.0,2934.0,1500,2026-04-28
+  """
+
+const gold: List<(Text, Text)> = [
+  ("GCG26", gold_february),
+  ("GCH26", gold_march),
+  ("GCJ26", gold_april),
+]
+
+test "a run from before entry passes through a dead month in a day" with scenarios {
+  with_files(gold, () => {
+    expect session("roll GC 5 confirm=2\n") == CommandResult {
+      stdout: """
+        GC, rolled on volume crossover or 5 days before expiry (confirm=2)
+        date        from   to     reason    days left  old close  new close    gap
+        2026-02-20  GCG26  GCH26  deadline          5     2910.0     2920.5  +10.5
+        2026-02-20  GCH26  GCJ26  volume           35     2920.5     2931.5  +11.0
+        Wrote 4 days to continuous/GC-5d-confirm2.csv
+
+        """,
+    }
+  })
+}

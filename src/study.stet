@@ -93,7 +93,9 @@ pub fn Study.file_name(self) -> Text {
 }
 
 fn name_ending(rule: Rule) -> Text {
-  if rule.window is some(window) { "-within{window}" } else { "" }
+  window = if rule.window is some(days) { "-within{days}" } else { "" }
+  confirm = if rule.confirm > 1 { "-confirm{rule.confirm}" } else { "" }
+  "{window}{confirm}"
 }
 
 pub fn Study.day_count(self) -> Int { @legs.sum(leg => leg.bars.size) }
