@@ -1,32 +1,46 @@
-// Sets two calendars of one market side by side.
-import time
+// Sets two calendars of one root side by side.
+import time { Date }
 import unicode
 import ./calendar { Roll, Rule }
 import ./contracts { Market }
 import ./study
 
+// A rule, and the contracts that it chooses among.
+pub data Side { rule: Rule, market: read Market }
+
+// The old contract's expiry, the new one's and then their names, which is the order of the rows. A
+// position wouldn't do, since the two sides can have different contracts.
+type Pair = (Date, Date, Text, Text)
+
+fn Side.rolls(self) -> Map<Pair, Roll> {
+  Map.of(calendar.plan(@market, @rule).rolls, roll => {
+    (from, to) = (@market.contracts[roll.from], @market.contracts[roll.to])
+    ((from.expiry, to.expiry, from.name, to.name), roll)
+  })
+}
+
 // Returns a row for each pair of contracts that either rule rolls between.
-pub fn compare(root: Str, market: Market, rule_a: Rule, rule_b: Rule) -> Text {
-  rolls_a = calendar.plan(market, rule_a).rolls
-  rolls_b = calendar.plan(market, rule_b).rolls
-  places = study.close_places(rolls_a + rolls_b)
+pub fn compare(root: Str, side_a: Side, side_b: Side) -> Text {
+  rolls_a = side_a.rolls()
+  rolls_b = side_b.rolls()
+  places = study.close_places(rolls_a.values() + rolls_b.values())
 
   var rows: List<List<Text>> = [
     ["from", "to", "date A", "reason", "gap", "date B", "reason", "gap", "B - A"],
   ]
   var differing = 0
-  for from in 0..market.contracts.size - 1 {
-    a = rolls_a.first_where(roll => roll.from == from)
-    b = rolls_b.first_where(roll => roll.from == from)
-    if a is none and b is none { continue }
+  for pair in Set.of(rolls_a.keys() + rolls_b.keys()).keys().sorted() {
+    a = rolls_a.get(pair)
+    b = rolls_b.get(pair)
     if a?.date != b?.date { differing += 1 }
-    names: List<Text> = [market.contracts[from].name, market.contracts[from + 1].name]
+    (_, _, from, to) = pair
+    names: List<Text> = [from, to]
     shift = if a is some(first) and b is some(second) { days_apart(first, second) } else { "-" }
     rows.push(names + cells(a, places) + cells(b, places) + [shift])
   }
 
-  heading =
-    "A: {root}, rolled {study.describe(rule_a)}\nB: {root}, rolled {study.describe(rule_b)}\n"
+  heading = "A: {root}, rolled {study.describe(side_a.rule)}\n"
+    + "B: {root}, rolled {study.describe(side_b.rule)}\n"
   if rows.size == 1 { return "{heading}Neither has any rolls.\n" }
   grid =
     unicode.format_table(rows, [:left, :left, :left, :left, :right, :left, :left, :right, :right])

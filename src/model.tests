@@ -2,7 +2,7 @@
 // which walks through the days one at a time and shares no code with the program.
 import random
 import ./calendar { Rule }
-import ./comparison
+import ./comparison { Side }
 import ./drawn_markets {
   File, Quote, decimal, later_words, places_needed, random_files, random_rule, read_market,
 }
@@ -272,7 +272,12 @@ fn expected_comparison(files: [File], rule_a: Rule, rule_b: Rule) -> List<Text> 
 }
 
 fn actual_comparison(files: [File], rule_a: Rule, rule_b: Rule) -> List<Text> {
-  unaligned(comparison.compare("c", read_market(files), rule_a, rule_b) catch e { "{e}" })
+  market = read_market(files)
+  unaligned(
+    comparison.compare("c", Side { rule: rule_a, market }, Side { rule: rule_b, market }) catch e {
+      "{e}"
+    }
+  )
 }
 
 test "a comparison matches the model's two calendars" {

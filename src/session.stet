@@ -2,7 +2,7 @@
 import unicode
 import ./calendar { Rule }
 import ./commands { Command, Refusal, Request }
-import ./comparison
+import ./comparison { Side }
 import ./contracts { Market }
 import ./folders { Folders }
 import ./history { History }
@@ -168,7 +168,8 @@ fn Session.compare(self, first: Size, second: Size) -> Text {
     fail Refusal { message: "{a.root} and {b.root} are different roots" }
   }
 
-  comparison.compare(a.root, @folders.read_market(a.root), a.rule, b.rule)
+  market = @folders.read_market(a.root)
+  comparison.compare(a.root, Side { rule: a.rule, market }, Side { rule: b.rule, market })
 }
 
 // Compares the latest roll with the last other rule that was tried on its root. The history also
@@ -183,7 +184,11 @@ fn Session.compare_latest(self) -> Text {
       and has_calendar(market, request.rule)
   }) else fail Refusal { message: "roll {latest.root} with another rule first" }
 
-  comparison.compare(latest.root, market, earlier.rule, latest.rule)
+  comparison.compare(
+    latest.root,
+    Side { rule: earlier.rule, market },
+    Side { rule: latest.rule, market },
+  )
 }
 
 fn has_calendar(market: Market, rule: Rule) -> Bool {
