@@ -3,6 +3,7 @@ part calendar_rules, calendar_proofs
 
 import time { Date }
 import ./contracts { Amount, Bar, Contract, Market, Price }
+import ./delivery { Months }
 
 pub type RunLength = Size where it >= 1
 
@@ -12,6 +13,7 @@ pub data Rule {
   uses_volume: Bool,
   window: Size? = none,    // Volume counts only with this many days left, or fewer.
   confirm: RunLength = 1,  // The next contract's volume has to be higher on this many days running.
+  months: Months? = none,  // Only these months' files are read, so a market has no others.
 }
 
 // The words that narrow the rule, as the history and headings spell them.
@@ -19,6 +21,7 @@ pub fn Rule.words(self) -> List<Text> {
   var words = List<Text>()
   if @window is some(window) { words.push("within={window}") }
   if @confirm > 1 { words.push("confirm={@confirm}") }
+  if @months is some(months) { words.push("months={months}") }
   words
 }
 

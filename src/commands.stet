@@ -1,5 +1,6 @@
 // The commands that the analyst types.
 import ./calendar { Rule, RunLength }
+import ./delivery { Months, month_codes }
 
 pub data Request { root: Text, rule: Rule }
 
@@ -33,10 +34,12 @@ pub const help_text = """
   expiry-only      ignore volume
   within=W         count volume only with W or fewer calendar days left to expiry
   confirm=K        wait until the next contract's volume has been higher on K days running
+  months=GJMQZ     use only the files of these delivery months ({month_codes} are January to December)
+  within and confirm can't go with expiry-only. An example is roll crude 5 within=30 confirm=2.
   """
 
 const expiry_only = "expiry-only"
-const rule_form = "the days can be followed by expiry-only, within=W or confirm=K"
+const rule_form = "the days can be followed by expiry-only, within=W, confirm=K or months=GJMQZ"
 
 // Returns what comes before the last word, and that word.
 fn split_last_word(text: Str) -> (Str, Str) {
@@ -63,6 +66,7 @@ pub fn parse_rule(text: Str) -> Rule {
       "expiry-only" if value is none => rule.uses_volume = false
       "within" => rule.window = parse_window(value else "", days)
       "confirm" => rule.confirm = parse_confirm(value else "")
+      "months" => rule.months = parse_months(value else "")
       else => fail Refusal { message: "\"{word}\" isn't part of a rule; {rule_form}" }
     }
   }
@@ -91,6 +95,11 @@ fn parse_window(value: Str, days: Size) -> Size {
 fn parse_confirm(value: Str) -> RunLength {
   RunLength.of(parse_number(value) else 0)
     else fail Refusal { message: "confirm needs a number of days from 1 up, as in confirm=2" }
+}
+
+fn parse_months(value: Str) -> Months {
+  delivery.parse_months(value)
+    else fail Refusal { message: "months needs letters from {month_codes}, as in months=GJMQZ" }
 }
 
 // The rule starts at the last number, so that a root can have spaces and digits in it.

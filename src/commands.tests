@@ -61,6 +61,15 @@ test "confirm is a number from 1 up, and 1 is dropped" {
     == "confirm is about volume, which expiry-only ignores; drop one of them"
 }
 
+test "months are shown once each, in capitals and in order, after the other words" {
+  expect spelled("5 months=zUmHh confirm=2 within=30") == "5 within=30 confirm=2 months=HMUZ"
+  expect spelled("5 months=jGg expiry-only") == "5 expiry-only months=GJ"
+  expect parse_rule("5 months=jGg confirm=1") == parse_rule("5 months=GJ")
+  expect spelled("5 months{each("", "=", "=HA", "=H,M", "=3")}")
+    == "months needs letters from FGHJKMNQUVXZ, as in months=GJMQZ"
+  expect spelled("5 months=H months=H") == "months is given twice; give it once"
+}
+
 test "a word can't be repeated, unknown or at odds with another" {
   expect spelled("5 within=9 within=9") == "within is given twice; give it once"
   expect spelled("5 expiry-only expiry-only") == "expiry-only is given twice; give it once"
@@ -76,8 +85,10 @@ test "a request in the history reads back the same" (
   uses_volume: Bool,
   window: Size?,
   confirm: RunLength,
+  months: List<u8>,
 ) {
-  var rule = Rule { days, uses_volume }
+  letters = months.map(drawn => Char(month_codes[Int(drawn) % 12])).map(code => "{code}").join("")
+  var rule = Rule { days, uses_volume, months: delivery.parse_months(letters) }
   if uses_volume {
     rule.window = window.map(drawn => max(drawn, days))
     rule.confirm = confirm

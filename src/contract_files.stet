@@ -2,11 +2,11 @@
 import csv
 import time { Date }
 import ./contracts { Bar, BadContract, Contract, Price, Volume }
+import ./delivery { Months, month_codes }
 
-pub data FileName { root: Text, contract: Text }
+// `month` is a capital letter, or none if the name gives no month.
+pub data FileName { file: Text, root: Text, contract: Text, month: u8? }
 
-// The letters that exchanges use for January to December.
-const month_codes = ascii_set("FGHJKMNQUVXZ")
 const digits = ascii_set("0123456789")
 
 // Hidden files don't count, since editors and file systems leave them beside the real ones.
@@ -21,7 +21,9 @@ pub fn parse_name(file_name: Str) -> FileName? {
   (contract, _) = file_name.cut_last('.')
   (before, after) = contract.cut_last('_')
   root = if after is none { try root_of_symbol(contract) } else { before }
-  if root.is_blank() { none } else { FileName { root: root.trim(), contract } }
+  if root.is_blank() { return none }
+  month = delivery.month_in(after else contract.trim_prefix(root))
+  FileName { file: file_name, root: root.trim(), contract, month }
 }
 
 fn root_of_symbol(symbol: Str) -> Str? {
@@ -37,6 +39,33 @@ fn root_of_symbol(symbol: Str) -> Str? {
 fn is_year(number: [u8]) -> Bool {
   number.size is 1 | 2
     or (number.size == 4 and (number.starts_with("19") or number.starts_with("20")))
+}
+
+pub type NoFiles = for_root(Text) | in_months(root: Text, months: Text) | without_month(file: Text)
+
+NoFiles is Shown {
+  fn text(self) -> Text {
+    match self {
+      :for_root(root) => "there are no files for {root}"
+      :in_months(root, months) => "{root} has no file in the months {months}; choose others"
+      :without_month(file) =>
+        "{file}: its name gives no month; end it like _H26.csv or _2026H.csv, or leave out months"
+    }
+  }
+}
+
+// Returns the root's files that a rule with these months reads.
+pub fn choose(names: [FileName], root: Str, months: Months?) -> List<FileName> {
+  of_root = names.filter(name => name.root == root)
+  if of_root.is_empty() { fail NoFiles.for_root(root) }
+  letters = months else return of_root
+  if of_root.first_where(name => name.month is none) is some(name) {
+    fail NoFiles.without_month(name.file)
+  }
+
+  chosen = of_root.filter(name => name.month is some(month) and letters.has(month))
+  if chosen.is_empty() { fail NoFiles.in_months(root, letters) }
+  chosen
 }
 
 data Row {

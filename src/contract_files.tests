@@ -2,7 +2,9 @@ import ./samples { day }
 
 fn root(file_name: Str) -> Text? { parse_name(file_name)?.root }
 
-expect parse_name("crude_2026H.csv") == FileName { root: "crude", contract: "crude_2026H" }
+expect parse_name("crude_2026H.csv")
+  == FileName { file: "crude_2026H.csv", root: "crude", contract: "crude_2026H", month: 'H' }
+
 expect root("natural_gas_2026-03.CSV") == "natural_gas"
 expect root("café_H26.csv") == "café"
 expect root(each(" a_.csv", "a _H26.csv")) == "a"  // Spaces around a root couldn't be typed.
@@ -10,6 +12,9 @@ expect root("CLH26.csv") == "CL"
 expect root("6ez2026.csv") == "6e"
 expect root(each("notes.csv", "CLH.csv", "CLA26.csv", "H26.csv", "2026.csv", "é26.csv")) is none
 expect root(each("_H26.csv", "._crude_H26.csv", "crude_H26.txt", "crude_H26", "")) is none
+
+expect parse_name(each("CLH26.csv", "CL h6.csv", "Z26_h26.csv", "a_M_2026h.CSV"))?.month == 'H'
+expect parse_name(each("CLH26_.csv", "H26_202603.csv", "crude_march.csv"))?.month is none
 
 test "a name gives its own market's root or none, and never one that another could share" (
   letters: [u8; 3],

@@ -3,6 +3,7 @@ import io
 import ./commands { Refusal }
 import ./contract_files
 import ./contracts { Contract, Market }
+import ./delivery { Months }
 import ./study { Study }
 
 pub data Folders { data: Path, out: Path }
@@ -24,20 +25,19 @@ pub fn Folders.misnamed_files(self) -> List<Text> {
     .filter(file => contract_files.is_csv(file) and contract_files.parse_name(file) is none)
 }
 
-pub fn Folders.read_market(self, root: Str) -> Market {
+// Files of other months aren't opened, so a broken one stops nothing.
+pub fn Folders.read_market(self, root: Str, months: Months?) -> Market {
+  names = io.list_names(@data).filter_map(file => contract_files.parse_name(file))
   var found = List<Contract>()
-  for file in io.list_names(@data) {
-    name = contract_files.parse_name(file) else continue
-    if name.root != root { continue }
-    text = io.read_text("{@data}/{file}")
+  for name in contract_files.choose(names, root, months) {
+    text = io.read_text("{@data}/{name.file}")
     contract = contract_files.parse_contract(name.contract, text) catch e {
-      fail Refusal { message: "{file}: {e}" }
+      fail Refusal { message: "{name.file}: {e}" }
     }
 
     found.push(contract)
   }
 
-  if found.is_empty() { fail Refusal { message: "there are no files for {root}" } }
   Market(found)
 }
 

@@ -1,5 +1,5 @@
 // Tries a rule's optional words through the real main, on a simulated machine.
-import server/scenarios { CommandResult, run_command, write_file }
+import server/scenarios { CommandResult, read_file, run_command, write_file }
 import ./main
 
 fn with_files(files: List<(Text, Text)>, scene: fn()) {
@@ -164,5 +164,165 @@ test "a run from before entry passes through a dead month in a day" with scenari
 
         """,
     }
+  })
+}
+
+test "months skips the dead ones, and compare shows each pair of contracts" with scenarios {
+  with_files(gold, () => {
+    expect session("roll GC 5 expiry-only\nroll GC 5 months=jGg expiry-only\ncompare\n")
+      == CommandResult {
+        stdout: """
+          GC, rolled 5 days before expiry, ignoring volume
+          date        from   to     reason    days left  old close  new close    gap
+          2026-02-20  GCG26  GCH26  deadline          5     2910.0     2920.5  +10.5
+          Wrote 4 days to continuous/GC-5d-expiry-only.csv
+          GC, rolled 5 days before expiry, ignoring volume (months=GJ)
+          date        from   to     reason    days left  old close  new close    gap
+          2026-02-20  GCG26  GCJ26  deadline          5     2910.0     2931.5  +21.5
+          Wrote 4 days to continuous/GC-5d-expiry-only-monthsGJ.csv
+          A: GC, rolled 5 days before expiry, ignoring volume
+          B: GC, rolled 5 days before expiry, ignoring volume (months=GJ)
+          from   to     date A      reason      gap  date B      reason      gap  B - A
+          GCG26  GCH26  2026-02-20  deadline  +10.5  no roll     -             -      -
+          GCG26  GCJ26  no roll     -             -  2026-02-20  deadline  +21.5      -
+          They differ on 2 of 2 rolls.
+
+          """,
+      }
+  })
+}
+
+const quarter_march = """
+  date,open,high,low,close,volume,expiry
+  2026-02-11,70.50,71.50,69.50,70.50,900,2026-02-20
+  2026-02-12,71.25,72.25,70.25,71.25,800,2026-02-20
+  2026-02-13,71.00,72.00,70.00,71.00,400,2026-02-20
+  2026-02-17,69.50,70.50,68.50,69.50,200,2026-02-20
+  """
+
+const quarter_june = """
+  date,open,high,low,close,volume,expiry
+  2026-02-11,72.00,73.00,71.00,72.00,850,2026-05-19
+  2026-02-12,73.00,74.00,72.00,73.00,810,2026-05-19
+  2026-02-13,73.25,74.25,72.25,73.25,700,2026-05-19
+  2026-02-17,72.00,73.00,71.00,72.00,950,2026-05-19
+  """
+
+const broken_april: List<(Text, Text)> = [
+  ("crude_2026h", quarter_march),
+  ("crude_J26", "date,open,high,low,close,volume,expiry\n"),
+  ("crude_M26", quarter_june),
+]
+
+test "a broken file of another month stops nothing" with scenarios {
+  with_files(broken_april, () => {
+    expect session("roll crude 5 months=ZUMH confirm=2 within=30\n") == CommandResult {
+      stdout: """
+        crude, rolled on volume crossover or 5 days before expiry (within=30 confirm=2 months=HMUZ)
+        date        from         to         reason  days left  old close  new close    gap
+        2026-02-13  crude_2026h  crude_M26  volume          7      71.00      73.25  +2.25
+        Wrote 4 days to continuous/crude-5d-within30-confirm2-monthsHMUZ.csv
+
+        """,
+    }
+  })
+}
+
+test "a name that gives no month stops only a rule with months" with scenarios {
+  with_files([("crude_H26", early_march), ("crude_202604", early_april)], () => {
+    expect session("roll crude 5 months=HJ\nroll crude 5 within=10\n") == CommandResult {
+      exit_code: 1,
+      stderr: "error: crude_202604.csv: its name gives no month; end it like _H26.csv or _2026H.csv,"
+        + " or leave out months\n",
+      stdout: """
+        crude, rolled on volume crossover or 5 days before expiry (within=10)
+        date        from       to            reason  days left  old close  new close    gap
+        2026-02-10  crude_H26  crude_202604  volume         10      70.50      71.75  +1.25
+        Wrote 4 days to continuous/crude-5d-within10.csv
+
+        """,
+    }
+  })
+}
+
+test "a rule that's refused says what to correct, and writes nothing" with scenarios {
+  with_files(stray_lot, () => {
+    refused = [
+      "within=4",
+      "confirm=0",
+      "within=10 within=10",
+      "expiry-only confirm=2",
+      "within=10 expiry-only",
+      "months=HA",
+      "months=",
+      "within=ten",
+      "months=Z",
+    ]
+    lines = refused.map(words => "roll crude 5 {words}\n").join("")
+    expect session(lines + "roll crude 9 within=9\n") == CommandResult {
+      exit_code: 1,
+      stdout: """
+        crude, rolled on volume crossover or 9 days before expiry (within=9)
+        date        from       to         reason  days left  old close  new close   gap
+        2026-02-11  crude_H26  crude_J26  volume          9       71.0       72.5  +1.5
+        Wrote 4 days to continuous/crude-9d-within9.csv
+
+        """,
+      stderr: """
+        error: within has to be at least the rule's days, which are 5
+        error: confirm needs a number of days from 1 up, as in confirm=2
+        error: within is given twice; give it once
+        error: confirm is about volume, which expiry-only ignores; drop one of them
+        error: within is about volume, which expiry-only ignores; drop one of them
+        error: months needs letters from FGHJKMNQUVXZ, as in months=GJMQZ
+        error: months needs letters from FGHJKMNQUVXZ, as in months=GJMQZ
+        error: within needs a number of days, as in within=30
+        error: crude has no file in the months Z; choose others
+
+        """,
+    }
+
+    for ending in [
+      "", "-within4", "-within10", "-confirm0", "-expiry-only", "-monthsH", "-monthsZ",
+    ] {
+      expect read_file("continuous/crude-5d{ending}.csv") is none
+    }
+  })
+}
+
+test "the history has one spelling, and rerun replaces the whole rule" with scenarios {
+  with_files(gold, () => {
+    _ = session(
+      "roll GC 5 months=jg confirm=2 within=030\nroll GC 5 within=30 confirm=2 months=GJJ\n"
+    )
+    _ = session("rerun 1 4 confirm=1\nrerun 1\nrerun 2 4 months=g expiry-only\n")
+    expect session("history\n").stdout == """
+      1  roll GC 5 within=30 confirm=2 months=GJ
+      2  roll GC 4
+      3  roll GC 5 within=30 confirm=2 months=GJ
+      4  roll GC 4 expiry-only months=G
+
+      """
+  })
+}
+
+test "compare alone passes over a rule whose files are refused, and by number doesn't"
+    with scenarios {
+  with_files(broken_april, () => {
+    _ = session("roll crude 4 months=H\nroll crude 5\nroll crude 6\nroll crude 5 months=Z\n")
+    _ = session("roll crude 99 months=H\nroll crude 99 months=HM\nroll crude 5 months=HM\n")
+    expect session(each("compare\n", "compare 1 7\n")) == CommandResult {
+      stdout: """
+        A: crude, rolled on volume crossover or 4 days before expiry (months=H)
+        B: crude, rolled on volume crossover or 5 days before expiry (months=HM)
+        from         to         date A   reason  gap  date B      reason    gap  B - A
+        crude_2026h  crude_M26  no roll  -         -  2026-02-12  volume  +1.75      -
+        They differ on 1 of 1 roll.
+
+        """,
+    }
+
+    expect session(each("compare 2 7\n", "compare 7 2\n", "roll crude 5\ncompare\n")).stderr
+      .ends_with("error: crude_J26.csv: it has no rows\n")
   })
 }

@@ -4,6 +4,7 @@ import ./calendar { Rule }
 import ./commands { Command, Refusal, Request }
 import ./comparison { Side }
 import ./contracts { Market }
+import ./delivery { Months }
 import ./folders { Folders }
 import ./history { History }
 import ./line_input { LineInput }
@@ -143,8 +144,11 @@ fn Session.roll(self, request: Request) {
     folders == @folders
       and saved.root == request.root
       and saved.rule == request.rule
-      and any Folders.read_market(source, root) returned market {
-        source == @folders and root == request.root and saved.market == market
+      and any Folders.read_market(source, root, months) returned market {
+        source == @folders
+          and root == request.root
+          and months == request.rule.months
+          and saved.market == market
       }
   }
 
@@ -155,7 +159,8 @@ fn Session.roll(self, request: Request) {
 
   claim if succeeds { page called }
 
-  result = Study(request.root, request.rule, @folders.read_market(request.root))
+  market = @folders.read_market(request.root, request.rule.months)
+  result = Study(request.root, request.rule, market)
   path = @folders.save_series(result)
   page(result.calendar_text())
   print("Wrote {result.day_count().with_noun("day", "days")} to {path}")
@@ -168,27 +173,49 @@ fn Session.compare(self, first: Size, second: Size) -> Text {
     fail Refusal { message: "{a.root} and {b.root} are different roots" }
   }
 
-  market = @folders.read_market(a.root)
-  comparison.compare(a.root, Side { rule: a.rule, market }, Side { rule: b.rule, market })
+  market = @folders.read_market(a.root, a.rule.months)
+  side_a = Side { rule: a.rule, market }
+  if a.rule.months == b.rule.months {
+    return comparison.compare(a.root, side_a, Side { rule: b.rule, market })
+  }
+
+  other = @folders.read_market(b.root, b.rule.months)
+  comparison.compare(a.root, side_a, Side { rule: b.rule, market: other })
 }
 
 // Compares the latest roll with the last other rule that was tried on its root. The history also
 // has rolls that failed, so a rule that gives no calendar is passed over.
 fn Session.compare_latest(self) -> Text {
   requests = @history.requests()
-  latest = requests.last() else fail Refusal { message: "there's no roll to compare yet" }
-  market = @folders.read_market(latest.root)
-  earlier = requests.last_where(request => {
-    request.root == latest.root
-      and request.rule != latest.rule
-      and has_calendar(market, request.rule)
-  }) else fail Refusal { message: "roll {latest.root} with another rule first" }
+  Request { root, rule: latest } = requests.last()
+    else fail Refusal { message: "there's no roll to compare yet" }
+  latest_market = @folders.read_market(root, latest.months)
 
-  comparison.compare(
-    latest.root,
-    Side { rule: earlier.rule, market },
-    Side { rule: latest.rule, market },
-  )
+  // A long history can have many rules for the same months, whose files are read just once.
+  var others = Map<Months?, Market?>()
+  for request in reverse requests {
+    rule = request.rule
+    if request.root != root or rule == latest { continue }
+    if rule.months != latest.months and not others.has(rule.months) {
+      others[rule.months] = @folders.read_market(root, rule.months) catch _ { none }
+    }
+
+    market = if others.get(rule.months) is some(other) {
+      other else continue
+    } else {
+      latest_market
+    }
+
+    if has_calendar(market, rule) {
+      return comparison.compare(
+        root,
+        Side { rule, market },
+        Side { rule: latest, market: latest_market },
+      )
+    }
+  }
+
+  fail Refusal { message: "roll {root} with another rule first" }
 }
 
 fn has_calendar(market: Market, rule: Rule) -> Bool {

@@ -95,7 +95,8 @@ pub fn Study.file_name(self) -> Text {
 fn name_ending(rule: Rule) -> Text {
   window = if rule.window is some(days) { "-within{days}" } else { "" }
   confirm = if rule.confirm > 1 { "-confirm{rule.confirm}" } else { "" }
-  "{window}{confirm}"
+  months = if rule.months is some(letters) { "-months{letters}" } else { "" }
+  "{window}{confirm}{months}"
 }
 
 pub fn Study.day_count(self) -> Int { @legs.sum(leg => leg.bars.size) }
