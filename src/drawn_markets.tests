@@ -4,6 +4,7 @@ import random
 import ./calendar { Rule }
 import ./contract_files
 import ./contracts { Market }
+import ./delivery { Months }
 import ./samples { day }
 
 const one = 100_000_000
@@ -11,10 +12,12 @@ const one = 100_000_000
 // Hundreds and whole numbers have zeros that mustn't be trimmed, and 1/256 needs all eight places.
 const ticks = [100 * one, one, one / 4, one / 100, one / 256, 1]
 
+const some_months: List<Text> = ["F", "M", "Z"]
+
 pub data Quote { open: Int, high: Int, low: Int, close: Int, volume: Int }
 
 // Its quotes are by the day's number, in order.
-pub data File { name: Text, expiry: Int, quotes: Map<Int, Quote> }
+pub data File { name: Text, month: Text, expiry: Int, quotes: Map<Int, Quote> }
 
 // Returns files in order of expiry. They start late, end early, miss days and tie on volume.
 pub fn random_files(edit rng: random.Rng) -> List<File> {
@@ -38,7 +41,15 @@ pub fn random_files(edit rng: random.Rng) -> List<File> {
       }
     }
 
-    files.push(File { name: "c_{9 - number}", expiry, quotes })
+    // A month has nothing to do with the expiry, and a name's order is no guide to either.
+    month = some_months[rng.below(some_months.size)]
+    name = if rng.below(2) == 0 {
+      "c_{9 - number}{month.lower_ascii()}"
+    } else {
+      "c_{month}{9 - number}"
+    }
+
+    files.push(File { name, month, expiry, quotes })
   }
 
   files
@@ -48,7 +59,18 @@ pub fn random_rule(edit rng: random.Rng) -> Rule {
   var rule = Rule { days: rng.below(7), uses_volume: rng.below(3) > 0 }
   if rule.uses_volume and rng.below(3) == 0 { rule.window = rule.days + rng.below(8) }
   if rule.uses_volume and rng.below(2) == 0 { rule.confirm = 2 + rng.below(2) }
+  if rng.below(4) == 0 { rule.months = random_months(edit rng) }
   rule
+}
+
+pub fn random_months(edit rng: random.Rng) -> Months {
+  choices = ["F", "M", "FM", "FZ", "MZ", "GMZ", "FMZ"]
+  Months.of(choices[rng.below(choices.size)]) else panic("they're spelled right")
+}
+
+// The files that a folder with only these months would hold.
+pub fn only_months(files: [File], months: Months?) -> List<File> {
+  files.filter(file => months?.contains(file.month) else true)
 }
 
 // The rule's words after `expiry-only`, in the order that the program has to show them.
@@ -56,6 +78,7 @@ pub fn later_words(rule: Rule) -> List<Text> {
   var words = List<Text>()
   if rule.window is some(window) { words.push("within={window}") }
   if rule.confirm != 1 { words.push("confirm={rule.confirm}") }
+  if rule.months is some(months) { words.push("months={months}") }
   words
 }
 
@@ -87,9 +110,13 @@ pub fn File.text(self) -> Text {
   "date,open,high,low,close,volume,expiry\n" + rows.reversed().join("")
 }
 
-// Has the program read the files, latest expiry first.
-pub fn read_market(files: [File]) -> Market {
-  Market(files.reversed().map(file => contract_files.parse_contract(file.name, file.text())))
+// Has the program choose among the files and read them, latest expiry first.
+pub fn read_market(files: [File], months: Months?) -> Market {
+  names = files.reversed().filter_map(file => contract_files.parse_name("{file.name}.csv"))
+  Market(contract_files.choose(names, "c", months).map(name => {
+    file = files.first_where(drawn => drawn.name == name.contract) else panic("it was drawn")
+    contract_files.parse_contract(name.contract, file.text())
+  }))
 }
 
 test decimal {

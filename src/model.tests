@@ -4,15 +4,23 @@ import random
 import ./calendar { Rule }
 import ./comparison { Side }
 import ./drawn_markets {
-  File, Quote, decimal, later_words, places_needed, random_files, random_rule, read_market,
+  File, Quote, decimal, later_words, only_months, places_needed, random_files, random_rule,
+  read_market,
 }
 import ./samples { day }
 import ./study { Study }
 
 data Row { today: Int, quote: Quote, name: Text, adjustment: Int = 0 }
 
-// A roll out of the file at `from`.
-data Switch { today: Int, from: Int, is_by_volume: Bool, old_close: Int, new_close: Int }
+// A roll out of the file at `from`. The two names are those of the old file and the new.
+data Switch {
+  today: Int,
+  from: Int,
+  names: (Text, Text),
+  is_by_volume: Bool,
+  old_close: Int,
+  new_close: Int,
+}
 
 data Walk { first: Int, rows: List<Row>, switches: List<Switch> }
 
@@ -35,6 +43,10 @@ fn is_crossover(held: File, next: File, rule: Rule, today: Int) -> Bool {
 }
 
 fn walk(files: [File], rule: Rule) -> Walk {
+  if files.is_empty() and rule.months is some(months) {
+    fail Stuck { message: "c has no file in the months {months}; choose others" }
+  }
+
   data_end = last_day(files)
   first = files.find_where(file => file.quotes.any((today, _) => today <= file.expiry - rule.days))
     else fail Stuck { message: "no contract has a row that many days before its expiry" }
@@ -58,6 +70,7 @@ fn walk(files: [File], rule: Rule) -> Walk {
           switches.push(Switch {
             today,
             from: at,
+            names: (held.name, next.name),
             is_by_volume,
             old_close: ours.close,
             new_close: theirs.close,
@@ -161,14 +174,15 @@ type Answer = rolled(calendar: List<Text>, series: Text, day_count: Int) | refus
 
 fn unaligned(text: Str) -> List<Text> { text.lines().map(line => line.words().list().join(" ")) }
 
-fn expected_roll(files: [File], rule: Rule) -> Answer {
+fn expected_roll(folder: [File], rule: Rule) -> Answer {
+  files = only_months(folder, rule.months)
   walked = walk(files, rule) catch e { return :refused(e.message) }
   lines = [title(rule)] + walked.roll_lines(files) + walked.note_lines(files, rule)
   :rolled(lines, walked.series(), walked.rows.size)
 }
 
 fn actual_roll(files: [File], rule: Rule) -> Answer {
-  result = Study("c", rule, read_market(files)) catch e { return :refused("{e}") }
+  result = Study("c", rule, read_market(files, rule.months)) catch e { return :refused("{e}") }
   :rolled(unaligned(result.calendar_text()), result.series_csv(), result.day_count())
 }
 
@@ -204,7 +218,7 @@ test "a roll matches the model for any seed" (seed: Int) {
 
 // The program's rolls on or before this day.
 fn rolls_until(files: [File], rule: Rule, last: Int) -> List<calendar.Roll> {
-  calendar.plan(read_market(files), rule).rolls.filter(roll => roll.date <= day(last))
+  calendar.plan(read_market(files, none), rule).rolls.filter(roll => roll.date <= day(last))
 }
 
 test "no roll depends on a later day's volume" {
@@ -241,20 +255,29 @@ fn comparison_cells(found: Switch?, places: Int) -> Text {
 }
 
 fn expected_comparison(files: [File], rule_a: Rule, rule_b: Rule) -> List<Text> {
-  (a, b) = (walk(files, rule_a).switches, walk(files, rule_b).switches) catch e {
+  (files_a, files_b) = (only_months(files, rule_a.months), only_months(files, rule_b.months))
+
+  // Both rules' files are found before either is rolled.
+  if files_b.is_empty() and not files_a.is_empty() {
+    _ = walk(files_b, rule_b) catch e { return [e.message] }
+  }
+
+  (a, b) = (walk(files_a, rule_a).switches, walk(files_b, rule_b).switches) catch e {
     return [e.message]
   }
 
   heading: List<Text> = ["A: {title(rule_a)}", "B: {title(rule_b)}"]
-  var by_contract = Map<Int, (Switch?, Switch?)>()
-  for each in a { by_contract[each.from] = (each, none) }
-  for each in b { by_contract.get_or_insert(each.from, (none, none)).1 = each }
-  if by_contract.is_empty() { return heading + ["Neither has any rolls."] }
+  if a.is_empty() and b.is_empty() { return heading + ["Neither has any rolls."] }
 
+  // The files are in order of expiry, so these pairs are in the order of the rows.
+  pairs = files.flat_map(from => files.map(to => (from.name, to.name)))
   places = table_places(a + b)
-  var lines = heading + ["from to date A reason gap date B reason gap B - A"], same = 0
-  for from in by_contract.keys().sorted() {
-    (in_a, in_b) = by_contract.get(from) else panic("it's a key")
+  var lines = heading + ["from to date A reason gap date B reason gap B - A"], same = 0, count = 0
+  for pair in pairs {
+    in_a = a.first_where(each => each.names == pair)
+    in_b = b.first_where(each => each.names == pair)
+    if in_a is none and in_b is none { continue }
+    count += 1
     shift: Text = match (in_a?.today, in_b?.today) {
       (some(first), some(second)) if first == second => "same"
       (some(first), some(second)) if first < second => "+{second - first}d"
@@ -264,20 +287,21 @@ fn expected_comparison(files: [File], rule_a: Rule, rule_b: Rule) -> List<Text> 
 
     if shift == "same" { same += 1 }
     cells = "{comparison_cells(in_a, places)} {comparison_cells(in_b, places)}"
-    lines.push("{files[from].name} {files[from + 1].name} {cells} {shift}")
+    lines.push("{pair.0} {pair.1} {cells} {shift}")
   }
 
-  count = by_contract.size
   lines + ["They differ on {count - same} of {count} {if count == 1 { "roll" } else { "rolls" }}."]
 }
 
 fn actual_comparison(files: [File], rule_a: Rule, rule_b: Rule) -> List<Text> {
-  market = read_market(files)
-  unaligned(
-    comparison.compare("c", Side { rule: rule_a, market }, Side { rule: rule_b, market }) catch e {
-      "{e}"
-    }
-  )
+  text = {
+    (a, b) = (read_market(files, rule_a.months), read_market(files, rule_b.months))
+    comparison.compare("c", Side { rule: rule_a, market: a }, Side { rule: rule_b, market: b })
+  } catch e {
+    "{e}"
+  }
+
+  unaligned(text)
 }
 
 test "a comparison matches the model's two calendars" {

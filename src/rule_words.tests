@@ -1,5 +1,7 @@
 // Tries a rule's optional words through the real main, on a simulated machine.
+import random
 import server/scenarios { CommandResult, read_file, run_command, write_file }
+import ./drawn_markets { only_months, random_files, random_months }
 import ./main
 
 fn with_files(files: List<(Text, Text)>, scene: fn()) {
@@ -324,5 +326,30 @@ test "compare alone passes over a rule whose files are refused, and by number do
 
     expect session(each("compare 2 7\n", "compare 7 2\n", "roll crude 5\ncompare\n")).stderr
       .ends_with("error: crude_J26.csv: it has no rows\n")
+  })
+}
+
+test "months gives what a folder of only those months would" with scenarios {
+  with_files([], () => {
+    var rng = random.new(5), with_rolls = 0
+    for number in 0..150 {
+      (files, months) = (random_files(edit rng), random_months(edit rng))
+      kept = only_months(files, months)
+      if kept.is_empty() { continue }
+      for file in files { write_file("all{number}/{file.name}.csv", file.text()) }
+      write_file("all{number}/c_X1.csv", "broken")
+      for file in kept { write_file("kept{number}/{file.name}.csv", file.text()) }
+
+      days = rng.below(4)
+      chosen = run_command("all{number} --out out{number}", input: "roll c {days} months={months}")
+      plain = run_command("kept{number} --out out{number}", input: "roll c {days}")
+      stdout = chosen.stdout.replace(" (months={months})", "").replace("-months{months}", "")
+      expect CommandResult { ..chosen, stdout } == plain
+      expect read_file("out{number}/c-{days}d-months{months}.csv")
+        == read_file("out{number}/c-{days}d.csv")
+      if kept.size < files.size and stdout.contains("old close") { with_rolls += 1 }
+    }
+
+    expect with_rolls > 10
   })
 }
