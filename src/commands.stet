@@ -119,6 +119,19 @@ fn parse_roll(arguments: Str) -> Request {
   }
 }
 
+// `roll crude 5 confirm 2` reads as the root "crude 5 confirm". A root could have that name, so the
+// mistake shows only when none matches.
+pub fn no_match(letters: Str) -> Refusal {
+  has_rule_word = letters.words().any(word => word.cut('=').0 is "within" | "confirm" | "months")
+  advice = if has_rule_word {
+    "a rule's words follow its days, with no space around =, as in roll crude 5 confirm=2"
+  } else {
+    "find lists them all"
+  }
+
+  Refusal { message: "no root matches \"{letters}\"; {advice}" }
+}
+
 fn parse_number(word: Str) -> Size? { Size.of(try word.parse_digits(10)) }
 
 fn parse_rerun(arguments: Str) -> Command {

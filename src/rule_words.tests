@@ -292,6 +292,17 @@ test "a rule that's refused says what to correct, and writes nothing" with scena
   })
 }
 
+test "a word that's set apart from its value, or before the days, is pointed out" with scenarios {
+  with_files(stray_lot, () => {
+    root = each("crude 5 confirm", "crude 5 within=", "crude 5 within =", "crude months=H")
+    expect session("roll {root} 9\n") == CommandResult {
+      exit_code: 1,
+      stderr: "error: no root matches \"{root}\"; a rule's words follow its days, with no space"
+        + " around =, as in roll crude 5 confirm=2\n",
+    }
+  })
+}
+
 test "the history has one spelling, and rerun replaces the whole rule" with scenarios {
   with_files(gold, () => {
     _ = session(

@@ -116,9 +116,7 @@ fn Session.settle_root(edit self, name: Str) -> Text {
 fn Session.pick_root(edit self, letters: Str) -> Text {
   roots = @folders.roots()
   matches = search.best_roots(roots.keys(), letters)
-  if matches.is_empty() {
-    fail Refusal { message: "no root matches \"{letters}\"; find lists them all" }
-  }
+  if matches.is_empty() { fail commands.no_match(letters) }
 
   var rows = List<List<Text>>()
   for at, root in matches {
