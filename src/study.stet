@@ -1,4 +1,6 @@
 // One root rolled by one rule, and the texts that show it.
+part study_proofs
+
 import csv
 import time
 import unicode
@@ -84,19 +86,14 @@ pub fn Study.new(root: Str, rule: Rule, take market: Market) -> Study {
 
 // Each rule has its own file, so that a rerun doesn't replace the series that it's compared with.
 pub fn Study.file_name(self) -> Text {
-  claim if @rule.uses_volume { result == "{@root}-{@rule.days}d{name_ending(@rule)}.csv" }
-  claim if not @rule.uses_volume {
-    result == "{@root}-{@rule.days}d-expiry-only{name_ending(@rule)}.csv"
-  }
+  claim result.bytes == name_to_months(@root.bytes, @rule) + ".csv"
 
-  "{@root}-{@rule.days}d{if @rule.uses_volume { "" } else { "-expiry-only" }}{name_ending(@rule)}.csv"
-}
-
-fn name_ending(rule: Rule) -> Text {
-  window = if rule.window is some(days) { "-within{days}" } else { "" }
-  confirm = if rule.confirm > 1 { "-confirm{rule.confirm}" } else { "" }
-  months = if rule.months is some(letters) { "-months{letters}" } else { "" }
-  "{window}{confirm}{months}"
+  var name = "{@root}-{@rule.days}d"
+  if not @rule.uses_volume { name.add("-expiry-only") }
+  if @rule.window is some(window) { name.add("-within{window}") }
+  if @rule.confirm > 1 { name.add("-confirm{@rule.confirm}") }
+  if @rule.months is some(months) { name.add("-months{months}") }
+  "{name}.csv"
 }
 
 pub fn Study.day_count(self) -> Int { @legs.sum(leg => leg.bars.size) }
@@ -208,4 +205,6 @@ pub fn signed(amount: Amount, places: Size) -> Text {
 // No roll replaces the series of another root or another rule.
 pub proof fn files_are_apart(a: Study, b: Study) {
   claim if a.file_name() == b.file_name() { a.root == b.root and a.rule == b.rule }
+
+  if a.file_name() == b.file_name() { names_are_apart(a.root.bytes, a.rule, b.root.bytes, b.rule) }
 }
