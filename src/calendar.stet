@@ -134,6 +134,14 @@ fn find_roll(market: Market, rule: Rule, from: Size, since: Date, data_end: Date
 pub fn plan(market: Market, rule: Rule) -> Calendar {
   claim if succeeds { is_right(market, rule, result) }
 
+  // Whatever the rule, volume never moves the series into a contract that's no busier that day, or
+  // sooner than the window allows.
+  claim if succeeds {
+    every roll in result.rolls {
+      if roll.reason is :volume { is_into_busier(market, rule, roll) }
+    }
+  }
+
   // It refuses only if no calendar is right, and no calendar but its own is.
   claim every other: Calendar {
     if is_right(market, rule, other) { succeeds and result == other }
@@ -180,6 +188,11 @@ pub fn plan(market: Market, rule: Rule) -> Calendar {
   prove is_chain(market, planned) and planned.last() == first + rolls.size
   prove every at in 0..=first { starts_in_time(market.contracts[at], rule) == (at == first) }
   prove every roll in rolls { is_sound(market, rule, roll) }
+  prove every at, roll in rolls {
+    if roll.reason is :volume { is_into_busier(market, rule, roll) }
+  } by {
+    volume_roll_is_into_busier(market, rule, held_since(market, first, rolls, at), roll)
+  }
 
   Calendar { first, rolls }
 }

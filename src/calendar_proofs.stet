@@ -1,4 +1,4 @@
-// Lemmas for the claim that `plan` finds the only right calendar, if there's one.
+// Lemmas for the claim that `plan` finds the only right calendar, if there's one, and about runs.
 part of calendar
 
 // Every right calendar starts with the earliest contract that's in time.
@@ -56,4 +56,54 @@ proof fn goes_on_from(market: Market, rule: Rule, other: Calendar, rolls: [Roll]
     due_roll_is_a_chance(market, rule, since, roll)
     only_one_roll_is_due(market, rule, since, roll, other.rolls[rolls.size])
   }
+}
+
+// There's no run before the window opens.
+proof fn run_is_in_window(held: Contract, next: Contract, rule: Rule, at: Int) {
+  require 0 <= at < held.bars.size
+  claim if not is_in_window(held, rule, held.bars[at].date) {
+    run_after(held, next, rule, at + 1) == 0
+  }
+
+  decreases at
+
+  if at > 0 { run_is_in_window(held, next, rule, at - 1) }
+}
+
+proof fn volume_roll_is_into_busier(market: Market, rule: Rule, since: Date, roll: Roll) {
+  require is_sound(market, rule, roll), is_first_due(market, rule, since, roll)
+  claim if roll.reason is :volume { is_into_busier(market, rule, roll) }
+
+  spec held = market.contracts[roll.from]
+  if held.bars.find_where(bar => bar.date == roll.date) is some(at) {
+    run_is_in_window(held, market.contracts[roll.to], rule, at)
+  }
+}
+
+// Whether a day is a crossover depends on no later day's rows.
+pub proof fn run_ignores_later_days(
+  a: Contract,
+  next_a: Contract,
+  b: Contract,
+  next_b: Contract,
+  rule: Rule,
+  date: Date,
+  rows: Int,
+) {
+  require agree_until(a, b, date), agree_until(next_a, next_b, date)
+  require 0 <= rows <= a.bars.size, if rows > 0 { a.bars[rows - 1].date <= date }
+  claim run_after(a, next_a, rule, rows) == run_after(b, next_b, rule, rows)
+  decreases rows
+
+  if rows > 0 {
+    run_ignores_later_days(a, next_a, b, next_b, rule, date, rows - 1)
+  }
+}
+
+// Without a window or a confirmation, any day of higher volume is a crossover, and no other is.
+pub proof fn one_day_is_enough(held: Contract, next: Contract, rule: Rule, at: Int, theirs: Bar) {
+  require rule.window is none, rule.confirm == 1
+  require 0 <= at < held.bars.size, next.bars.has(theirs), theirs.date == held.bars[at].date
+  claim overtakes(held, next, rule, at)
+    == (rule.uses_volume and theirs.volume > held.bars[at].volume)
 }

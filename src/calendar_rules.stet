@@ -63,6 +63,8 @@ spec fn is_in_window(held: Contract, rule: Rule, date: Date) -> Bool {
 // The number of days running on which the next contract's volume was higher, as of the held one's
 // first `rows` rows. A day that the next lacks, or that's outside the window, changes nothing.
 spec fn run_after(held: Contract, next: Contract, rule: Rule, rows: Int) -> Int {
+  claim result >= 0
+
   if not rule.uses_volume or not 0 < rows <= held.bars.size { return 0 }
   ours = held.bars[rows - 1]
   before = run_after(held, next, rule, rows - 1)
@@ -78,6 +80,25 @@ spec fn is_outtraded(ours: Bar, next: Contract) -> Bool {
 // The run is long enough on the day of the held contract's row `at`.
 spec fn overtakes(held: Contract, next: Contract, rule: Rule, at: Int) -> Bool {
   run_after(held, next, rule, at + 1) >= rule.confirm
+}
+
+spec fn is_into_busier(market: Market, rule: Rule, roll: Roll) -> Bool {
+  if roll.from >= market.contracts.size or roll.to >= market.contracts.size { return false }
+  held = market.contracts[roll.from]
+  rule.uses_volume and is_in_window(held, rule, roll.date) and any ours in held.bars {
+    ours.date == roll.date and is_outtraded(ours, market.contracts[roll.to])
+  }
+}
+
+// The two have the same expiry, and the same rows up to this day. After it they can differ at will.
+spec fn agree_until(a: Contract, b: Contract, date: Date) -> Bool {
+  a.expiry == b.expiry
+    and (every at, bar in a.bars {
+      if bar.date <= date { at < b.bars.size and b.bars[at] == bar }
+    })
+    and (every at, bar in b.bars {
+      if bar.date <= date { at < a.bars.size and a.bars[at] == bar }
+    })
 }
 
 spec fn data_reaches_deadline(market: Market, rule: Rule, held: Contract) -> Bool {

@@ -54,8 +54,25 @@ NoFiles is Shown {
   }
 }
 
+spec fn is_wanted(name: FileName, root: Str, months: Months?) -> Bool {
+  name.root == root
+    and if months is some(letters) {
+      any letter in letters.bytes { name.month == letter }
+    }
+}
+
 // Returns the root's files that a rule with these months reads.
 pub fn choose(names: [FileName], root: Str, months: Months?) -> List<FileName> {
+  claim if succeeds {
+    every name: FileName {
+      result.has(name) == (names.has(name) and is_wanted(name, root, months))
+    }
+  }
+
+  claim succeeds
+    == (names.any(name => is_wanted(name, root, months))
+      and (months is none or names.all(name => name.root != root or name.month is not none)))
+
   of_root = names.filter(name => name.root == root)
   if of_root.is_empty() { fail NoFiles.for_root(root) }
   letters = months else return of_root

@@ -27,10 +27,18 @@ pub fn Folders.misnamed_files(self) -> List<Text> {
 
 // Files of other months aren't opened, so a broken one stops nothing.
 pub fn Folders.read_market(self, root: Str, months: Months?) -> Market {
+  claim before io.read_text(path, _) {
+    any contract_files.choose(_, for_root, for_months) returned chosen {
+      for_root == root
+        and for_months == months
+        and any name in chosen { path == file_in(@data, name.file) }
+    }
+  }
+
   names = io.list_names(@data).filter_map(file => contract_files.parse_name(file))
   var found = List<Contract>()
   for name in contract_files.choose(names, root, months) {
-    text = io.read_text("{@data}/{name.file}")
+    text = io.read_text(file_in(@data, name.file))
     contract = contract_files.parse_contract(name.contract, text) catch e {
       fail Refusal { message: "{name.file}: {e}" }
     }
