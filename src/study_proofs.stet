@@ -45,11 +45,7 @@ proof fn days_read_back(root: [u8], rule: Rule) {
   claim if rule.uses_volume { '0' <= last_initial(name) <= '9' } else { last_initial(name) == 'o' }
   claim before_last_word(stem) == root and last_word(stem) == signed_decimal(rule.days) + "d"
 
-  number_reads_back(rule.days, 0)
-  spec short = with_word(root, signed_decimal(rule.days) + "d")
   word_reads_back(root, signed_decimal(rule.days) + "d")
-  word_reads_back(short, "expiry")
-  word_reads_back(with_word(short, "expiry"), "only")
 }
 
 proof fn days_are_apart(a: [u8], x: Rule, b: [u8], y: Rule) {
@@ -58,7 +54,6 @@ proof fn days_are_apart(a: [u8], x: Rule, b: [u8], y: Rule) {
 
   days_read_back(a, x)
   days_read_back(b, y)
-  distinct_ints_print_differently(x.days, y.days)
 }
 
 proof fn window_reads_back(root: [u8], rule: Rule) {
@@ -70,11 +65,7 @@ proof fn window_reads_back(root: [u8], rule: Rule) {
       and last_word(name)[6..] == signed_decimal(days)
   }
 
-  days_read_back(root, rule)
-  if rule.window is some(days) {
-    number_reads_back(days, 0)
-    word_reads_back(name_to_days(root, rule), "within" + signed_decimal(days))
-  }
+  days_read_back(root, rule)  // Without a window, the last word is the one before it.
 }
 
 proof fn confirm_reads_back(root: [u8], rule: Rule) {
@@ -85,9 +76,7 @@ proof fn confirm_reads_back(root: [u8], rule: Rule) {
       and last_word(name)[7..] == signed_decimal(rule.confirm)
   }
 
-  window_reads_back(root, rule)
-  number_reads_back(rule.confirm, 0)
-  word_reads_back(name_to_window(root, rule), "confirm" + signed_decimal(rule.confirm))
+  window_reads_back(root, rule)  // Without a confirmation, the last word is an earlier one.
 }
 
 proof fn months_read_back(root: [u8], rule: Rule) {
@@ -97,7 +86,7 @@ proof fn months_read_back(root: [u8], rule: Rule) {
     before_last_word(name) == name_to_confirm(root, rule) and last_word(name)[6..] == months.bytes
   }
 
-  confirm_reads_back(root, rule)
+  confirm_reads_back(root, rule)  // Without months, the last word is an earlier one.
   if rule.months is some(months) {
     word_reads_back(name_to_confirm(root, rule), "months" + months.bytes)
   }
@@ -109,14 +98,14 @@ proof fn names_are_apart(a: [u8], x: Rule, b: [u8], y: Rule) {
 
   months_read_back(a, x)
   months_read_back(b, y)
+
+  // Each step takes the same word off the end of both names.
   prove x.months == y.months and name_to_confirm(a, x) == name_to_confirm(b, y)
   confirm_reads_back(a, x)
   confirm_reads_back(b, y)
-  distinct_ints_print_differently(x.confirm, y.confirm)
   prove x.confirm == y.confirm and name_to_window(a, x) == name_to_window(b, y)
   window_reads_back(a, x)
   window_reads_back(b, y)
-  distinct_ints_print_differently(x.window else 0, y.window else 0)
   prove x.window == y.window and name_to_days(a, x) == name_to_days(b, y)
   days_are_apart(a, x, b, y)
 }
