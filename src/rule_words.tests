@@ -319,6 +319,15 @@ test "the history has one spelling, and rerun replaces the whole rule" with scen
   })
 }
 
+test "a roll that's left at its root has the one spelling too, and a refused rule is as typed"
+    with scenarios {
+  with_files(gold, () => {
+    _ = session("roll xyz 5 months=jg confirm=1 within=9\nroll GC 5 months=jg confirm=0\n")
+    expect session("history\n").stdout
+      == "1  roll xyz 5 within=9 months=GJ\n2  roll GC 5 months=jg confirm=0\n"
+  })
+}
+
 test "compare alone passes over a rule whose files are refused, and by number doesn't"
     with scenarios {
   with_files(broken_april, () => {

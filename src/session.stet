@@ -56,7 +56,8 @@ pub fn Session.run(edit self) -> Bool {
 // Returns false if the session is over.
 fn Session.obey(edit self, line: Str) -> Bool {
   command = @complete(commands.parse(line)) catch e {
-    @history.add(line)  // The analyst may want to recall it and mend it.
+    // The analyst may want to recall it and mend it.
+    @history.add(commands.as_request(line)?.line() else line)
     fail e
   }
 
