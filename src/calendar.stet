@@ -87,7 +87,7 @@ fn find_roll(market: Market, rule: Rule, from: Size, since: Date, data_end: Date
   next = market.contracts[from + 1]
   var latest: Roll? = none, run = 0
   for at, bar in held.bars {
-    invariant run == run_after(held, next, rule, at)
+    invariant run >= 0 and if rule.confirm > 1 { run == run_after(held, next, rule, at) }
     invariant if latest is some(roll) {
       roll.from == from
         and roll.reason is :deadline
@@ -105,14 +105,13 @@ fn find_roll(market: Market, rule: Rule, from: Size, since: Date, data_end: Date
       }
     }
 
+    // A day that's too early for a roll is looked up only if it can be part of a longer run.
+    is_possible = since <= bar.date and rule.may_hold(held, bar.date)
+    if not is_possible and rule.confirm == 1 { continue }
     other = next.bar_on(bar.date) else continue
-
-    // Days before `since` count toward the run too.
-    if rule.counts_volume(held, bar.date) {
-      run = if other.volume > bar.volume { run + 1 } else { 0 }
-    }
-
-    if bar.date < since or not rule.may_hold(held, bar.date) { continue }
+    proof run_is_in_window(held, next, rule, at)
+    run = if rule.counts_volume(held, bar.date) and other.volume > bar.volume { run + 1 } else { 0 }
+    if not is_possible { continue }
     is_overtaken = run >= rule.confirm
     latest = Roll {
       date: bar.date,
