@@ -190,7 +190,8 @@ fn Session.compare_latest(self) -> Text {
     else fail Refusal { message: "there's no roll to compare yet" }
   latest_market = @folders.read_market(root, latest.months)
 
-  // A long history can have many rules for the same months, whose files are read just once.
+  // A long history can have many rules for the same months, whose files are read just once. A
+  // market is none if its files are refused for any reason, since a roll would then fail too.
   var others = Map<Months?, Market?>()
   for request in reverse requests {
     rule = request.rule
