@@ -30,24 +30,44 @@ Type a few letters of a root, pick one, and choose a rule:
 | Command | What it does |
 |-|-|
 | `crd`, `find crd` | Shows the best-matching roots, and asks for one and a rule. `find` alone shows all. |
-| `roll crude 5`, `roll crude 5 expiry-only` | Prints the calendar and writes the series. `expiry-only` ignores volume. |
+| `roll crude 5`, `roll crude 5 expiry-only` | Prints the calendar and writes the series. |
 | `history` | Lists earlier commands by number. Up and Ctrl-R recall them too. |
 | `rerun 1`, `rerun 1 10` | Does a roll from the history again, with the same rule or another. |
 | `compare`, `compare 1 2` | Compares the latest roll's calendar with the last other rule's for that root, or two from the history. |
 | `help`, `quit` | |
 
-Any day of higher volume is a crossover, however thin the trading. If your files go back to each
-contract's listing, check the calendar's "days left", and use `expiry-only` if the rolls are too early.
-
 Tables go through your `PAGER`. Commands can also be piped in, as in
 `echo roll crude 5 | tmp/main sample`, and then the exit code is 1 if one failed. It's 2 if the
 program can't start.
+
+## Rules
+A rule is a number of calendar days before expiry. By itself it takes any day of higher volume for a
+crossover, however thin the trading, and uses every month. These words can follow it, in any order:
+
+| Word | What it does |
+|-|-|
+| `expiry-only` | Ignores volume. It can't go with `within` or `confirm`. |
+| `within=30` | Counts volume only with 30 or fewer calendar days left to the held contract's expiry. It can't be less than the rule's days. |
+| `confirm=2` | Needs the next contract's volume to be higher on 2 days running, inside any window. A tie or lower volume breaks the run, and a day that either file lacks doesn't. Days before the held contract was entered count too. The deadline doesn't wait. |
+| `months=GJMQZ` | Uses only those delivery months, as if the other files weren't there. FGHJKMNQUVXZ are January to December. At least one has to have a file. |
+
+Crude trades every month, but stray lots in far ones can set off a roll years early. Gold lists twelve
+months and trades five, and its volume moves on about a month before expiry. So these are sensible:
+
+    roll crude 5 within=30 confirm=2
+    roll gold 25 within=60 confirm=2 months=GJMQZ
+
+A word can be given only once. Headings, file names and the history have the words in the table's
+order, with months in capitals and in calendar order, and without `confirm=1`. So that gold series is
+`gold-25d-within60-confirm2-monthsGJMQZ.csv`. `rerun N RULE` replaces the whole rule, and `compare`
+works across different months.
 
 ## Files
 **Contracts** are CSV files, one each, named like `crude_H26.csv` (the root is what comes before the
 last `_`) or `CLH26.csv`. They need the columns date, open, high, low, close, volume and expiry, in
 any order. Dates are written 2026-02-13, and rows can be in any order. Prices are exact, with up to
-eight decimal places, between -10 and 10 billion.
+eight decimal places, between -10 and 10 billion. For `months`, every name of the root has to go on
+with a month's letter, in either case, with digits before or after: `CLH26`, `crude_H26`, `crude_2026h`.
 
 **A series** has date, open, high, low, close, volume, contract and adjustment. A roll happens at the
 close, so its day comes from the old contract. The gap, which is the new close less the old, is added
@@ -60,8 +80,10 @@ For any contracts and any rule, whenever a calendar and a series are made:
 - Each roll goes from the held contract to one that expires later.
 - Each roll is at least the rule's number of days before the held contract's expiry. No price comes
   from a contract past that deadline, unless there's no later contract.
-- Each roll is on the first day that the next contract's volume is higher, if the rule uses volume,
-  or else on the last day by the deadline that both contracts have. No roll that's due is left out.
+- Each roll is on the first day that the rule's window and confirmation allow, if it uses volume, or
+  else on the last day by the deadline that both contracts have. No roll that's due is left out.
+- A volume roll is inside the window, and into a contract that's busier that day. Whether a day is a
+  crossover depends on no later day's rows. Without `within` or `confirm`, any day of higher volume is.
 - No day appears twice. The series has the held contract's rows, all of them and no others.
 - All of one contract's prices move by the same amount, so its day-to-day changes are the raw ones.
   At each roll that amount changes by exactly the gap between the two closes of that day.
@@ -77,6 +99,9 @@ The steps that turn a root's rows into a series refuse in these cases, and no ot
 For each roll command, once its root and rule are settled:
 - The series that's saved is made with that root and that rule, from contracts that were read for
   that root from your folder, and the calendar that's shown is that series' own.
+- Only files whose names were read as that root, and as one of any `months`, are opened. Choosing
+  among the names leaves out none of those. It refuses only if there are none, or if the rule has
+  `months` and one of the root's names gives no month.
 - Each contract keeps the name that it was read under. The calendar's heading starts with the root.
   The series' file name has the root and the rule, and no other root or rule gives that name. A disk
   that ignores case still has one file for the roots CL and cl.
@@ -85,8 +110,10 @@ For each roll command, once its root and rule are settled:
 ## Where the proofs stop
 They begin with the rows that were read, and end before a calendar or a series is turned into text.
 They don't say that the program never crashes, or cover what your pager does. These are only tested:
-- Finding a root's files, naming contracts after them and reading their rows, and that reading and
-  saving refuse nothing that's sound.
+- Listing the folder, reading a root and a month from a name, naming contracts after their files and
+  reading their rows, and that reading and saving refuse nothing that's sound.
+- That `months` gives the same calendar and series as a folder of only those months, on drawn markets.
+- Reading a rule's words, refusing wrong ones, and spelling them in headings and the history.
 - The text of the series, the calendar, its notes, a comparison and a refusal. On thousands of drawn
   markets, with prices of up to eight places, each is compared with a day-by-day model.
 - That the dates, closes and gaps that are printed agree with the series' file and the contracts'.
