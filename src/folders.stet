@@ -27,6 +27,7 @@ pub fn Folders.misnamed_files(self) -> List<Text> {
 
 // Files of other months aren't opened, so a broken one stops nothing.
 pub fn Folders.read_market(self, root: Str, months: Months?) -> Market {
+  claim never uses files except [io.list_names, io.read_text]
   claim before io.read_text(path, _) {
     any contract_files.choose(_, for_root, for_months) returned chosen {
       for_root == root

@@ -106,6 +106,8 @@ proof fn names_are_apart(a: [u8], x: Rule, b: [u8], y: Rule) {
   prove x.confirm == y.confirm and name_to_window(a, x) == name_to_window(b, y)
   window_reads_back(a, x)
   window_reads_back(b, y)
+
+  // What's left is a name as it was before there were such words.
   prove x.window == y.window and name_to_days(a, x) == name_to_days(b, y)
   days_are_apart(a, x, b, y)
 }
