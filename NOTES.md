@@ -1,16 +1,18 @@
 # Notes
 
 ## Open questions
-- **Does a name with digits on both sides of its letter give a month?** "Before or after" is taken
-  to mean one side, since `power_2026Q1` and `crude_2026M03` would otherwise read as August and June.
-  So `months` refuses those, as it does `crude_H`, which has no digits.
+- **What should `next-day` do if the day after a crossover is past the deadline?** The ticket puts the
+  roll off to that day, but rule 2 forbids a late roll, and is kept. So the roll is on the last day
+  that the deadline allows, which is the crossover's own. Its reason is `deadline`, since it would
+  have happened whatever that day's volume was.
 
 ## Rules that must always hold
 1. My series never rolls to a contract that expires earlier than the one it holds.
 2. No roll comes later than my number of days before the held contract's expiry, and none that's due
    is left out.
 3. A volume roll comes on the first day that my window and confirmation allow, judged on no later
-   day's volume. If there's none by my deadline, the roll is on the last day that the deadline allows.
+   day's volume, or with `next-day` on the next day that both files have. If there's none by my
+   deadline, the roll is on the last day that the deadline allows.
 4. Each day of my series comes from exactly one contract.
 5. The adjustment at a roll is the gap between the two closes on that day, so day-to-day changes
    within a contract match my files exactly.
@@ -18,9 +20,10 @@
 7. The calendar that I'm shown is that of the series that's written, for the root and rule I chose.
 8. A root is refused only for a reason that's given here or in README.md.
 9. With `months`, my calendar and series are those that a folder holding only those months would give.
-10. A rule without `within`, `confirm` or `months` gives the same calendar and series as it did before
-    there were such words.
+10. A rule without `within`, `confirm`, `months` or `next-day` gives the same calendar and series as
+    it did before there was such a word.
 11. No rule's series replaces another's.
+12. With `next-day`, a volume roll rests only on volume from days before it.
 
 ## Other rules
 - Without `within` or `confirm`, one day of higher volume is a crossover, however thin the trading.
@@ -34,6 +37,9 @@
   is written. A run that's long enough at entry also waits for such a day, which may break it.
 - Each roll is to the contract that expires next. Several can fall on one day.
 - A deadline counts once any file of the root has reached it. Until then the contract is still held.
+- With `next-day`, the note that a contract was overtaken shows only until its deadline counts. If
+  both files have no further day by then, as over a weekend, it becomes a deadline roll on the day of
+  the crossover. `compare` shows a roll that's still waiting as no roll.
 - The series starts with the first contract that has a row on or before its deadline. Earlier days
   in other files aren't used, and aren't counted as left out.
 - A day on which the held contract has no row is left out, and never filled from another contract.
@@ -46,6 +52,8 @@
 - No series is written if an adjusted price would be beyond 10 billion either way.
 - With `months`, all of those rules look only at the files of those months. It's enough that one of
   the months has a file. Every name of the root has to give a month, even if all twelve are listed.
+- A name with digits on both sides of its letter, such as `power_2026Q1`, or with none, such as
+  `crude_H`, gives no month.
 - `confirm=1` counts as given: it's refused beside `expiry-only` or another `confirm`.
 - A rule's words are in lower case, with no spaces around `=`. In `roll`, the days are the last word
   that's a number, and the root is all that comes before them.
