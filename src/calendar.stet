@@ -11,9 +11,10 @@ pub type RunLength = Size where it >= 1
 pub data Rule {
   days: Size,
   uses_volume: Bool,
-  window: Size? = none,    // Volume counts only with this many days left, or fewer.
+  window: Size? = none,  // Volume counts only with this many days left, or fewer.
   confirm: RunLength = 1,  // The next contract's volume has to be higher on this many days running.
   months: Months? = none,  // Only these months' files are read, so a market has no others.
+  is_next_day: Bool = false,  // A volume roll waits for the next day that both contracts have.
 }
 
 // The words that narrow the rule, as the history and headings spell them.
@@ -22,6 +23,7 @@ pub fn Rule.words(self) -> List<Text> {
   if @window is some(window) { words.push("within={window}") }
   if @confirm > 1 { words.push("confirm={@confirm}") }
   if @months is some(months) { words.push("months={months}") }
+  if @is_next_day { words.push("next-day") }
   words
 }
 
@@ -85,7 +87,7 @@ fn find_roll(market: Market, rule: Rule, from: Size, since: Date, data_end: Date
 
   held = market.contracts[from]
   next = market.contracts[from + 1]
-  var latest: Roll? = none, run = 0
+  var latest: Roll? = none, run = 0, overtaken_on: Date? = none
   for at, bar in held.bars {
     invariant run >= 0 and if rule.confirm > 1 { run == run_after(held, next, rule, at) }
     invariant if latest is some(roll) {
@@ -113,18 +115,21 @@ fn find_roll(market: Market, rule: Rule, from: Size, since: Date, data_end: Date
     run = if rule.counts_volume(held, bar.date) and other.volume > bar.volume { run + 1 } else { 0 }
     if not is_possible { continue }
     is_overtaken = run >= rule.confirm
+    is_by_volume = if rule.is_next_day { overtaken_on is not none } else { is_overtaken }
     latest = Roll {
       date: bar.date,
       from,
       to: from + 1,
       old_close: bar.close,
       new_close: other.close,
-      reason: if is_overtaken { :volume } else { :deadline },
+      reason: if is_by_volume { :volume } else { :deadline },
     }
 
-    if is_overtaken { return latest }
+    if is_by_volume { return latest }
+    if is_overtaken { overtaken_on = bar.date }
   }
 
+  // The deadline doesn't wait for the day after a crossover.
   if not rule.is_due(held, data_end) { return none }
   if latest is none { fail NoCalendar.no_shared_day(held.name, next.name) }
   latest

@@ -2,6 +2,8 @@ import ./samples { bar, contract, day }
 
 fn by_volume(days: Size) -> Rule { Rule { days, uses_volume: true } }
 
+fn next_day(days: Size) -> Rule { Rule { ..by_volume(days), is_next_day: true } }
+
 // A contract that trades on days 1, 2, 3 and so on, with these volumes.
 fn trading(name: Str, expiry: Int, volumes: [Size]) -> Contract {
   Contract(name, day(expiry), List.filled_by(volumes.size, at => bar(at + 1, 50, volumes[at])))
@@ -124,4 +126,27 @@ test "a contract that's already past its deadline isn't the first" {
 test "with no shared day in time, it fails and doesn't roll late" {
   market = Market([contract("H", 9, [1, 2, 5]), contract("J", 40, [5, 6])])
   expect plan(market, by_volume(5)) fails :no_shared_day("H", "J")
+}
+
+test "next-day rolls a day later whatever that day's volume, but never past the deadline" {
+  pair: List<Contract> = [
+    trading("H", 10, [9, 9, 1, each(1, 5, 9), 9]),
+    trading("J", 40, [5, 5, 5, 5, 5]),
+  ]
+  expect rolls(pair, next_day(each(0, 5, 6))) == [(4, :volume)]
+  expect rolls(pair, next_day(7)) == [(3, :deadline)]
+  expect rolls(pair, next_day(8)) == [(2, :deadline)]
+}
+
+test "if the next day that both have is too late or never comes, the deadline rolls on the crossover" {
+  held = contract("H", 9, [1, 2, 3, 4, 5])
+  expect rolls([held, contract("J", 40, [2, 5], volume: 9)], next_day(5)) == [(2, :deadline)]
+  expect rolls([held, contract("J", 40, [2], volume: 9)], next_day(5)) == [(2, :deadline)]
+}
+
+test "with next-day, a crossover is on the day of entry or later, though its run can start before" {
+  held: List<Contract> = [trading("G", 5, [9, 9, 9]), trading("H", 30, [1, 1, 1, 1, 1])]
+  rule = Rule { ..next_day(2), confirm: each(1, 2, 3) }
+  expect rolls(held + [trading("J", 60, [5, 5, 5, 1, 1])], rule) == [(3, :deadline), (4, :volume)]
+  expect rolls(held + [trading("J", 60, [5, 5, 1, 1, 1])], rule) == [(3, :deadline)]
 }

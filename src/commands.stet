@@ -35,11 +35,16 @@ pub const help_text = """
   within=W         count volume only with W or fewer calendar days left to expiry
   confirm=K        wait until the next contract's volume has been higher on K days running
   months=GJMQZ     use only the files of these delivery months ({month_codes} are January to December)
-  within and confirm can't go with expiry-only. An example is roll crude 5 within=30 confirm=2.
+  next-day         roll on the first day after the crossover that both files have, since a day's
+                   volume is published after its close. The deadline doesn't wait for that day.
+  within, confirm and next-day can't go with expiry-only.
+  An example is roll crude 5 within=30 confirm=2.
   """
 
 const expiry_only = "expiry-only"
-const rule_form = "the days can be followed by expiry-only, within=W, confirm=K or months=GJMQZ"
+
+const rule_form =
+  "the days can be followed by expiry-only, within=W, confirm=K, months=GJMQZ or next-day"
 
 // Returns what comes before the last word, and that word.
 fn split_last_word(text: Str) -> (Str, Str) {
@@ -67,11 +72,13 @@ pub fn parse_rule(text: Str) -> Rule {
       "within" => rule.window = parse_window(value else "", days)
       "confirm" => rule.confirm = parse_confirm(value else "")
       "months" => rule.months = parse_months(value else "")
+      "next-day" if value is none => rule.is_next_day = true
+      "next-day" => fail Refusal { message: "next-day takes no value; write it by itself" }
       else => fail Refusal { message: "\"{word}\" isn't part of a rule; {rule_form}" }
     }
   }
 
-  for name in ["within", "confirm"] {
+  for name in ["within", "confirm", "next-day"] {
     if not rule.uses_volume and given.has(name) {
       fail Refusal {
         message: "{name} is about volume, which {expiry_only} ignores; drop one of them",
@@ -122,7 +129,8 @@ fn parse_roll(arguments: Str) -> Request {
 // `roll crude 5 confirm 2` reads as the root "crude 5 confirm". A root could have that name, so the
 // mistake shows only when none matches.
 pub fn no_match(letters: Str) -> Refusal {
-  has_rule_word = letters.words().any(word => word.cut('=').0 is "within" | "confirm" | "months")
+  has_rule_word =
+    letters.words().any(word => word.cut('=').0 is "within" | "confirm" | "months" | "next-day")
   advice = if has_rule_word {
     "a rule's words follow its days, with no space around =, as in roll crude 5 confirm=2"
   } else {

@@ -70,6 +70,16 @@ test "months are shown once each, in capitals and in order, after the other word
   expect spelled("5 months=H months=H") == "months is given twice; give it once"
 }
 
+test "next-day comes last, once and with no value, and needs volume" {
+  expect spelled("5 next-day months=h confirm=2 within=9")
+    == "5 within=9 confirm=2 months=H next-day"
+  expect spelled("5 next-day next-day") == "next-day is given twice; give it once"
+  expect spelled("5 next-day={each("", "1", "yes")}")
+    == "next-day takes no value; write it by itself"
+  expect spelled(each("5 next-day expiry-only", "5 expiry-only next-day"))
+    == "next-day is about volume, which expiry-only ignores; drop one of them"
+}
+
 test "a word can't be repeated, unknown or at odds with another" {
   expect spelled("5 within=9 within=9") == "within is given twice; give it once"
   expect spelled("5 expiry-only expiry-only") == "expiry-only is given twice; give it once"
@@ -86,12 +96,14 @@ test "a request in the history reads back the same" (
   window: Size?,
   confirm: RunLength,
   months: List<u8>,
+  is_next_day: Bool,
 ) {
   letters = months.map(drawn => Char(month_codes[Int(drawn) % 12])).map(code => "{code}").join("")
   var rule = Rule { days, uses_volume, months: delivery.parse_months(letters) }
   if uses_volume {
     rule.window = window.map(drawn => max(drawn, days))
     rule.confirm = confirm
+    rule.is_next_day = is_next_day
   }
 
   // A root is what's left of a file's name once it's trimmed, and is never blank.

@@ -4,14 +4,14 @@ import server/scenarios { CommandResult, read_file, run_command, write_file }
 import ./drawn_markets { only_months, random_files, random_months }
 import ./main
 
-fn with_files(files: List<(Text, Text)>, scene: fn()) {
+pub fn with_files(files: List<(Text, Text)>, scene: fn()) {
   scenarios.run(main.main, autostart: false, settings: ["HOME=/home/ann"], () => {
     for (name, text) in files { write_file("data/{name}.csv", text) }
     scene()
   })
 }
 
-fn session(lines: Str) -> CommandResult { run_command("data", input: lines) }
+pub fn session(lines: Str) -> CommandResult { run_command("data", input: lines) }
 
 // April trades one stray lot in November.
 const early_march = """
@@ -294,7 +294,14 @@ test "a rule that's refused says what to correct, and writes nothing" with scena
 
 test "a word that's set apart from its value, or before the days, is pointed out" with scenarios {
   with_files(stray_lot, () => {
-    root = each("crude 5 confirm", "crude 5 within=", "crude 5 within =", "crude months=H")
+    root = each(
+      "crude 5 confirm",
+      "crude 5 within=",
+      "crude 5 within =",
+      "crude months=H",
+      "crude next-day",
+      "crude 5 next-day",
+    )
     expect session("roll {root} 9\n") == CommandResult {
       exit_code: 1,
       stderr: "error: no root matches \"{root}\"; a rule's words follow its days, with no space"

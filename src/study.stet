@@ -93,6 +93,7 @@ pub fn Study.file_name(self) -> Text {
   if @rule.window is some(window) { name.add("-within{window}") }
   if @rule.confirm > 1 { name.add("-confirm{@rule.confirm}") }
   if @rule.months is some(months) { name.add("-months{months}") }
+  if @rule.is_next_day { name.add("-next-day") }
   "{name}.csv"
 }
 
