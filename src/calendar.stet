@@ -41,8 +41,9 @@ pub data Roll {
 
 pub fn Roll.gap(self) -> Amount { @new_close - @old_close }
 
-// `first` is the position of the contract that's held before any roll.
-pub data Calendar { first: Size, rolls: List<Roll> }
+// `first` is the position of the contract that's held before any roll. If the one that's held after
+// them all has been overtaken, and its roll waits for the next day, `overtaken_on` says when.
+pub data Calendar { first: Size, rolls: List<Roll>, overtaken_on: Date? = none }
 
 // The position of the contract that's held after every roll.
 pub fn Calendar.last(self) -> Size { @rolls.last()?.to else @first }
@@ -73,16 +74,18 @@ fn Rule.counts_volume(self, contract: Contract, date: Date) -> Bool {
   @uses_volume and time.days_between(date, contract.expiry) <= window
 }
 
-// Returns the roll out of the contract at `from`, which has been held from the day `since`. It's
-// none if the data ends before the rule calls for one.
-fn find_roll(market: Market, rule: Rule, from: Size, since: Date, data_end: Date) -> Roll? {
+// A contract is still held if the data ends before the rule calls for a roll.
+type Outcome = rolled(Roll) | still_held(overtaken_on: Date?)
+
+// Looks for the roll out of the contract at `from`, which has been held from the day `since`.
+fn find_roll(market: Market, rule: Rule, from: Size, since: Date, data_end: Date) -> Outcome {
   require from + 1 < market.contracts.size
   proved require market.last_day() == data_end
-  claim if succeeds and result is some(roll) {
+  claim if succeeds and result is :rolled(roll) {
     roll.from == from and is_sound(market, rule, roll) and is_first_due(market, rule, since, roll)
   }
 
-  claim if succeeds and result is none { is_not_yet_due(market, rule, from, since) }
+  claim if succeeds and result is :still_held(_) { is_not_yet_due(market, rule, from, since) }
   claim if fails { has_no_chance(market, rule, from, since) }
 
   held = market.contracts[from]
@@ -116,7 +119,7 @@ fn find_roll(market: Market, rule: Rule, from: Size, since: Date, data_end: Date
     if not is_possible { continue }
     is_overtaken = run >= rule.confirm
     is_by_volume = if rule.is_next_day { overtaken_on is not none } else { is_overtaken }
-    latest = Roll {
+    roll = Roll {
       date: bar.date,
       from,
       to: from + 1,
@@ -125,14 +128,14 @@ fn find_roll(market: Market, rule: Rule, from: Size, since: Date, data_end: Date
       reason: if is_by_volume { :volume } else { :deadline },
     }
 
-    if is_by_volume { return latest }
+    if is_by_volume { return :rolled(roll) }
+    latest = roll
     if is_overtaken { overtaken_on = bar.date }
   }
 
   // The deadline doesn't wait for the day after a crossover.
-  if not rule.is_due(held, data_end) { return none }
-  if latest is none { fail NoCalendar.no_shared_day(held.name, next.name) }
-  latest
+  if not rule.is_due(held, data_end) { return :still_held(overtaken_on) }
+  :rolled(latest else fail NoCalendar.no_shared_day(held.name, next.name))
 }
 
 pub fn plan(market: Market, rule: Rule) -> Calendar {
@@ -162,6 +165,7 @@ pub fn plan(market: Market, rule: Rule) -> Calendar {
   data_end = market.last_day() else panic("the market has a contract")
 
   var rolls = List<Roll>(), since = market.contracts[first].first_day()
+  var overtaken_on: Date? = none
   for from in first..market.contracts.size - 1 {
     invariant from == first + rolls.size and since == held_since(market, first, rolls, rolls.size)
     invariant every at, roll in rolls { roll.from == first + at and roll.date <= since }
@@ -183,12 +187,19 @@ pub fn plan(market: Market, rule: Rule) -> Calendar {
       goes_on_from(market, rule, other, rolls, since)
     }
 
-    roll = find_roll(market, rule, from, since, data_end) else break
-    since = roll.date
-    rolls.push(roll)
+    match find_roll(market, rule, from, since, data_end) {
+      :rolled(roll) => {
+        since = roll.date
+        rolls.push(roll)
+      }
+      :still_held(crossover) => {
+        overtaken_on = crossover
+        break
+      }
+    }
   }
 
-  spec planned = Calendar { first, rolls }
+  spec planned = Calendar { first, rolls, overtaken_on }
   prove is_chain(market, planned) and planned.last() == first + rolls.size
   prove every at in 0..=first { starts_in_time(market.contracts[at], rule) == (at == first) }
   prove every roll in rolls { is_sound(market, rule, roll) }
@@ -198,5 +209,5 @@ pub fn plan(market: Market, rule: Rule) -> Calendar {
     volume_roll_is_into_busier(market, rule, held_since(market, first, rolls, at), roll)
   }
 
-  Calendar { first, rolls }
+  Calendar { first, rolls, overtaken_on }
 }

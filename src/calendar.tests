@@ -150,3 +150,18 @@ test "with next-day, a crossover is on the day of entry or later, though its run
   expect rolls(held + [trading("J", 60, [5, 5, 5, 1, 1])], rule) == [(3, :deadline), (4, :volume)]
   expect rolls(held + [trading("J", 60, [5, 5, 1, 1, 1])], rule) == [(3, :deadline)]
 }
+
+test "a crossover waits for a next day until some file reaches the deadline" {
+  market = Market([
+    contract("G", 6, [1, 2]),
+    contract("H", 9, [1, 2, 3], volume: 5),
+    contract("J", 40, [3, 4], volume: 9),
+  ])
+  waiting = plan(market, next_day(4))
+  expect waiting.last() == 1 and waiting.overtaken_on == day(3)
+
+  for rule in [next_day(5), by_volume(4)] {
+    rolled = plan(market, rule)
+    expect rolled.last() == 2 and rolled.rolls[1].date == day(3) and rolled.overtaken_on is none
+  }
+}

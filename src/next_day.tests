@@ -288,3 +288,34 @@ test "a crossover on the Friday before a Sunday's deadline isn't put off either"
     }
   })
 }
+
+// April leads on the files' last day, and March has no row for the 6th.
+const recent_march = """
+  date,open,high,low,close,volume,expiry
+  2026-02-05,70.25,71.50,69.50,70.50,900,2026-02-20
+  2026-02-09,71.00,72.25,70.25,71.25,700,2026-02-20
+  2026-02-10,70.75,72.00,70.00,71.00,500,2026-02-20
+  """
+
+const recent_april = """
+  date,open,high,low,close,volume,expiry
+  2026-02-05,71.25,72.50,70.50,71.50,300,2026-03-20
+  2026-02-06,71.75,73.00,71.00,72.00,350,2026-03-20
+  2026-02-09,72.25,73.50,71.50,72.50,600,2026-03-20
+  2026-02-10,72.50,73.75,71.75,72.75,650,2026-03-20
+  """
+
+test "with no next day yet, the old contract is held, and the last note says so" with scenarios {
+  with_files([("crude_H26", recent_march), ("crude_J26", recent_april)], () => {
+    expect session("roll crude 5 next-day\n") == CommandResult {
+      stdout: """
+        crude, rolled on volume crossover or 5 days before expiry (next-day)
+        There are no rolls.
+        Note: 1 day is left out because the held contract has no row, first on 2026-02-06.
+        Note: crude_H26 was overtaken on 2026-02-10, and rolls on the next day that both files have.
+        Wrote 3 days to continuous/crude-5d-next-day.csv
+
+        """,
+    }
+  })
+}

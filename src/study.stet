@@ -177,6 +177,12 @@ fn Study.notes(self) -> List<Text> {
     notes.push("{count} left out because the held contract has no row, first on {first}")
   }
 
+  if @calendar.overtaken_on is some(date) {
+    notes.push(
+      "{last.name} was overtaken on {date}, and rolls on the next day that both files have"
+    )
+  }
+
   notes
 }
 
