@@ -60,6 +60,7 @@ pub fn random_rule(edit rng: random.Rng) -> Rule {
   if rule.uses_volume and rng.below(3) == 0 { rule.window = rule.days + rng.below(8) }
   if rule.uses_volume and rng.below(2) == 0 { rule.confirm = 2 + rng.below(2) }
   if rng.below(4) == 0 { rule.months = random_months(edit rng) }
+  if rule.uses_volume and rng.below(3) == 0 { rule.is_next_day = true }
   rule
 }
 
@@ -79,6 +80,7 @@ pub fn later_words(rule: Rule) -> List<Text> {
   if rule.window is some(window) { words.push("within={window}") }
   if rule.confirm != 1 { words.push("confirm={rule.confirm}") }
   if rule.months is some(months) { words.push("months={months}") }
+  if rule.is_next_day { words.push("next-day") }
   words
 }
 

@@ -22,7 +22,10 @@ data Switch {
   new_close: Int,
 }
 
-data Walk { first: Int, rows: List<Row>, switches: List<Switch> }
+// `order` is a roll that's been decided on after a close, and not yet made.
+data Walk { first: Int, rows: List<Row>, switches: List<Switch>, order: Order? }
+
+data Order { name: Text, placed: Int }
 
 // The rule can't be kept, and this is what the analyst is told.
 data Stuck { message: Text }
@@ -50,7 +53,7 @@ fn walk(files: [File], rule: Rule) -> Walk {
   data_end = last_day(files)
   first = files.find_where(file => file.quotes.any((today, _) => today <= file.expiry - rule.days))
     else fail Stuck { message: "no contract has a row that many days before its expiry" }
-  var at = first, rows = List<Row>(), switches = List<Switch>()
+  var at = first, rows = List<Row>(), switches = List<Switch>(), order: Order? = none
   for today in 1..=data_end {
     if files[at].quotes.get(today) is some(quote) {
       rows.push(Row { today, quote, name: files[at].name })
@@ -64,7 +67,8 @@ fn walk(files: [File], rule: Rule) -> Walk {
         has_later_chance =
           held.quotes.any((later, _) => today < later <= deadline and next.quotes.has(later))
         is_last_chance = deadline <= data_end and not has_later_chance
-        is_by_volume = rule.uses_volume and is_crossover(held, next, rule, today)
+        is_by_volume = order is not none
+          or (rule.uses_volume and not rule.is_next_day and is_crossover(held, next, rule, today))
         if is_last_chance or is_by_volume {
           for edit row in rows { row.adjustment += theirs.close - ours.close }
           switches.push(Switch {
@@ -76,8 +80,14 @@ fn walk(files: [File], rule: Rule) -> Walk {
             new_close: theirs.close,
           })
 
+          order = none
           at += 1
           continue
+        }
+
+        // The day has closed, so its volume is known.
+        if rule.is_next_day and is_crossover(held, next, rule, today) {
+          order = Order { name: held.name, placed: today }
         }
       }
 
@@ -89,7 +99,7 @@ fn walk(files: [File], rule: Rule) -> Walk {
     }
   }
 
-  Walk { first, rows, switches }
+  Walk { first, rows, switches, order }
 }
 
 fn Walk.series(self) -> Text {
@@ -165,6 +175,13 @@ fn Walk.note_lines(self, files: [File], rule: Rule) -> List<Text> {
     )
   }
 
+  if @order is some(order) {
+    lines.push(
+      "Note: {order.name} was overtaken on {day(order.placed)}, and rolls on the next day that both"
+        + " files have."
+    )
+  }
+
   lines
 }
 
@@ -209,6 +226,28 @@ test "the calendar, its notes and the series match a day-by-day model" {
   }
 }
 
+test "with next-day, every way that a crossover can end matches the model" {
+  var rng = random.new(6), put_off = 0, cut_short = 0, waiting = 0
+  for _ in 0..2000 {
+    files = random_files(edit rng)
+    rule = Rule { ..random_rule(edit rng), uses_volume: true, is_next_day: true }
+    expect actual_roll(files, rule) == expected_roll(files, rule)
+
+    kept = only_months(files, rule.months)
+    walked = walk(kept, rule) catch Stuck(_) { continue }
+    if walked.order is not none { waiting += 1 }
+    for each in walked.switches {
+      if each.is_by_volume {
+        put_off += 1
+      } else if is_crossover(kept[each.from], kept[each.from + 1], rule, each.today) {
+        cut_short += 1
+      }
+    }
+  }
+
+  expect put_off > 100 and cut_short > 100 and waiting > 10
+}
+
 test "a roll matches the model for any seed" (seed: Int) {
   var rng = random.new(seed)
   files = random_files(edit rng)
@@ -221,18 +260,21 @@ fn rolls_until(files: [File], rule: Rule, last: Int) -> List<calendar.Roll> {
   calendar.plan(read_market(files, none), rule).rolls.filter(roll => roll.date <= day(last))
 }
 
+fn with_other_volumes_after(take files: List<File>, last: Int, edit rng: random.Rng) -> List<File> {
+  for edit file in files {
+    for today in file.quotes.keys() {
+      if today > last and edit file.quotes.get(today) is some(quote) { quote.volume = rng.below(9) }
+    }
+  }
+
+  files
+}
+
 test "no roll depends on a later day's volume" {
   var rng = random.new(4), confirmed = 0
-  for _ in 0..2000 {
+  for _ in 0..3000 {
     (files, rule, last) = (random_files(edit rng), random_rule(edit rng), 1 + rng.below(15))
-    var changed = copy files
-    for edit file in changed {
-      for today in file.quotes.keys() {
-        if today > last and edit file.quotes.get(today) is some(quote) {
-          quote.volume = rng.below(9)
-        }
-      }
-    }
+    changed = with_other_volumes_after(files, last, edit rng)
 
     // A later roll can leave either market with no calendar.
     (before, after) = (
@@ -247,6 +289,28 @@ test "no roll depends on a later day's volume" {
   }
 
   expect confirmed > 30
+}
+
+test "with next-day, no roll or reason depends on its own day's volume either" {
+  var rng = random.new(7), on_that_day = 0
+  for _ in 0..2000 {
+    (files, last) = (random_files(edit rng), 2 + rng.below(7))
+    rule = Rule { ..random_rule(edit rng), uses_volume: true, is_next_day: true }
+    changed = with_other_volumes_after(files, last - 1, edit rng)
+
+    // A later roll can leave either market with no calendar.
+    (before, after) = (
+      rolls_until(files, rule, last),
+      rolls_until(changed, rule, last),
+    ) catch calendar.NoCalendar(_) {
+      continue
+    }
+
+    expect before == after
+    on_that_day += before.count(roll => roll.reason is :volume and roll.date == day(last))
+  }
+
+  expect on_that_day > 30
 }
 
 fn comparison_cells(found: Switch?, places: Int) -> Text {
