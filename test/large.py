@@ -35,7 +35,8 @@ for number in range(2000):
 shown = subprocess.run(
     [os.environ["PROGRAM"], "data"],
     input="crd\n1\n5\nrerun 1 10 expiry-only\ncompare\n"
-    "rerun 1 5 months=zumh confirm=2 within=30\ncompare\n",
+    "rerun 1 5 months=zumh confirm=2 within=30\ncompare\n"
+    "rerun 1 5 next-day months=zumh confirm=2 within=30\n",
     env={**os.environ, "XDG_STATE_HOME": os.getcwd()},
     capture_output=True,
     text=True,
@@ -44,15 +45,17 @@ shown = subprocess.run(
 assert " of 479 rolls.\ncrude, rolled" in shown
 
 # The monthly and the quarterly calendar have no pair of contracts in common.
-assert shown.endswith("They differ on 638 of 638 rolls.\n"), shown[-200:]
+assert "They differ on 638 of 638 rolls.\ncrude, rolled" in shown
 
 names = list(expiries)
 calendars = shown.split("\nWrote ")
 quarters = [name for name in names if name[-1] in "HMUZ"]
+tables = []
 for file_name, days, used, calendar in [
     ("crude-5d.csv", 5, names, calendars[0]),
     ("crude-10d-expiry-only.csv", 10, names, calendars[1]),
     ("crude-5d-within30-confirm2-monthsHMUZ.csv", 5, quarters, calendars[2]),
+    ("crude-5d-within30-confirm2-monthsHMUZ-next-day.csv", 5, quarters, calendars[3]),
 ]:
     every_day = sorted({date for name in used for date in closes[name]})
     with open(f"continuous/{file_name}") as file:
@@ -70,6 +73,7 @@ for file_name, days, used, calendar in [
 
     # The calendar has a line for each change of contract, with the gap that the series applies.
     printed = [line.split() for line in calendar.splitlines() if re.match(r"\d{4}-", line)]
+    tables.append(printed)
     changes = [pair for pair in zip(rows, rows[1:]) if pair[0]["contract"] != pair[1]["contract"]]
     assert len(printed) == len(changes) == len(used) - 1
     for cells, (before, row) in zip(printed, changes):
@@ -79,11 +83,14 @@ for file_name, days, used, calendar in [
         assert (Decimal(old_close), Decimal(new_close)) == (closes[old][date], closes[new][date])
         assert Decimal(gap) == Decimal(before["adjustment"]) - Decimal(row["adjustment"])
 
-# The last of those calendars rolls on the second day running of higher volume, or at the deadline.
-for (date, old, new, reason, *_), pair in zip(printed, zip(quarters, quarters[1:])):
-    window = [day for day in volumes[old] if 5 <= (expiries[old] - day).days <= 30]
-    leads = [volumes[new][day] > volumes[old][day] for day in window]
-    confirmed = [window[at] for at in range(1, len(window)) if leads[at - 1] and leads[at]]
-    expected = (str(confirmed[0]), "volume") if confirmed else (str(window[-1]), "deadline")
-    assert (old, new) == pair and (date, reason) == expected, (date, old, expected)
-assert {cells[3] for cells in printed} == {"volume", "deadline"}
+# The quarterly calendars roll on the second day running of higher volume, or with next-day one day
+# later, unless the deadline comes first.
+for printed, delay in [(tables[2], 0), (tables[3], 1)]:
+    for (date, old, new, reason, *_), pair in zip(printed, zip(quarters, quarters[1:])):
+        window = [day for day in volumes[old] if 5 <= (expiries[old] - day).days <= 30]
+        leads = [volumes[new][day] > volumes[old][day] for day in window]
+        confirmed = [at for at in range(1, len(window)) if leads[at - 1] and leads[at]]
+        in_time = window[confirmed[0] + delay :] if confirmed else []
+        expected = (str(in_time[0]), "volume") if in_time else (str(window[-1]), "deadline")
+        assert (old, new) == pair and (date, reason) == expected, (date, old, expected)
+    assert {cells[3] for cells in printed} == {"volume", "deadline"}
