@@ -85,7 +85,10 @@ fn find_roll(market: Market, rule: Rule, from: Size, since: Date, data_end: Date
     roll.from == from and is_sound(market, rule, roll) and is_first_due(market, rule, since, roll)
   }
 
-  claim if succeeds and result is :still_held(_) { is_not_yet_due(market, rule, from, since) }
+  claim if succeeds and result is :still_held(day) {
+    is_not_yet_due(market, rule, from, since) and is_waiting_from(market, rule, from, since, day)
+  }
+
   claim if fails { has_no_chance(market, rule, from, since) }
 
   held = market.contracts[from]
@@ -103,11 +106,19 @@ fn find_roll(market: Market, rule: Rule, from: Size, since: Date, data_end: Date
     invariant every i in 0..at {
       every theirs in next.bars {
         if is_chance(held, rule, since, held.bars[i], theirs) {
-          not overtakes(held, next, rule, i)
+          not is_called_for(held, next, rule, since, i)
             and latest is some(roll)
             and held.bars[i].date <= roll.date
         }
       }
+    }
+
+    invariant every i in 0..at {
+      is_crossover(held, next, rule, since, i) == (overtaken_on == held.bars[i].date)
+    }
+
+    invariant if overtaken_on is some(date) {
+      rule.is_next_day and any i in 0..at { held.bars[i].date == date }
     }
 
     // A day that's too early for a roll is looked up only if it can be part of a longer run.
@@ -141,8 +152,8 @@ fn find_roll(market: Market, rule: Rule, from: Size, since: Date, data_end: Date
 pub fn plan(market: Market, rule: Rule) -> Calendar {
   claim if succeeds { is_right(market, rule, result) }
 
-  // Whatever the rule, volume never moves the series into a contract that's no busier that day, or
-  // sooner than the window allows.
+  // Whatever the rule, volume never moves the series into a contract that hasn't been the busier,
+  // or sooner than the window allows.
   claim if succeeds {
     every roll in result.rolls {
       if roll.reason is :volume { is_into_busier(market, rule, roll) }
@@ -168,6 +179,7 @@ pub fn plan(market: Market, rule: Rule) -> Calendar {
   var overtaken_on: Date? = none
   for from in first..market.contracts.size - 1 {
     invariant from == first + rolls.size and since == held_since(market, first, rolls, rolls.size)
+    invariant overtaken_on is none
     invariant every at, roll in rolls { roll.from == first + at and roll.date <= since }
     invariant every i in 0..rolls.size {
       every j in 0..i { rolls[j].date <= rolls[i].date }

@@ -75,8 +75,11 @@ proof fn volume_roll_is_into_busier(market: Market, rule: Rule, since: Date, rol
   claim if roll.reason is :volume { is_into_busier(market, rule, roll) }
 
   spec held = market.contracts[roll.from]
-  if held.bars.find_where(bar => bar.date == roll.date) is some(at) {
-    run_is_in_window(held, market.contracts[roll.to], rule, at)
+  spec next = market.contracts[roll.to]
+  prove every at, ours in held.bars {
+    if overtakes(held, next, rule, at) { is_in_window(held, rule, ours.date) }
+  } by {
+    run_is_in_window(held, next, rule, at)
   }
 }
 

@@ -14,7 +14,11 @@ pub spec fn is_right(market: Market, rule: Rule, planned: Calendar) -> Bool {
       is_first_due(market, rule, held_since(market, first, rolls, at), roll)
     })
     and if planned.last() + 1 < market.contracts.size {
-      is_not_yet_due(market, rule, planned.last(), held_since(market, first, rolls, rolls.size))
+      since = held_since(market, first, rolls, rolls.size)
+      is_not_yet_due(market, rule, planned.last(), since)
+        and is_waiting_from(market, rule, planned.last(), since, planned.overtaken_on)
+    } else {
+      planned.overtaken_on is none
     }
 }
 
@@ -82,11 +86,27 @@ spec fn overtakes(held: Contract, next: Contract, rule: Rule, at: Int) -> Bool {
   run_after(held, next, rule, at + 1) >= rule.confirm
 }
 
+// The run is long enough on the day of row `at`, which is one when a roll is possible.
+spec fn is_crossover(held: Contract, next: Contract, rule: Rule, since: Date, at: Int) -> Bool {
+  0 <= at < held.bars.size
+    and overtakes(held, next, rule, at)
+    and any theirs in next.bars { is_chance(held, rule, since, held.bars[at], theirs) }
+}
+
+// Volume calls for a roll on the day of row `at`. With next-day, only an earlier crossover does.
+spec fn is_called_for(held: Contract, next: Contract, rule: Rule, since: Date, at: Int) -> Bool {
+  if not rule.is_next_day { return overtakes(held, next, rule, at) }
+  any earlier in 0..at { is_crossover(held, next, rule, since, earlier) }
+}
+
+// The new contract was the busier, inside the window, on the roll's day or with next-day before it.
 spec fn is_into_busier(market: Market, rule: Rule, roll: Roll) -> Bool {
   if roll.from >= market.contracts.size or roll.to >= market.contracts.size { return false }
   held = market.contracts[roll.from]
   rule.uses_volume and is_in_window(held, rule, roll.date) and any ours in held.bars {
-    ours.date == roll.date and is_outtraded(ours, market.contracts[roll.to])
+    (if rule.is_next_day { ours.date < roll.date } else { ours.date == roll.date })
+      and is_in_window(held, rule, ours.date)
+      and is_outtraded(ours, market.contracts[roll.to])
   }
 }
 
@@ -105,7 +125,8 @@ spec fn data_reaches_deadline(market: Market, rule: Rule, held: Contract) -> Boo
   any contract in market.contracts { days_left(held, contract.last_day()) <= rule.days }
 }
 
-// The roll is at the first crossover, or if there's none, at the last chance before the deadline.
+// The roll is at the first chance that volume calls for, or if there's none, at the last chance
+// before the deadline.
 spec fn is_first_due(market: Market, rule: Rule, since: Date, roll: Roll) -> Bool {
   if roll.from + 1 >= market.contracts.size { return false }
   held = market.contracts[roll.from]
@@ -116,9 +137,9 @@ spec fn is_first_due(market: Market, rule: Rule, since: Date, roll: Roll) -> Boo
       every theirs in next.bars {
         if is_chance(held, rule, since, ours, theirs) {
           if ours.date < roll.date {
-            not overtakes(held, next, rule, at)
+            not is_called_for(held, next, rule, since, at)
           } else if ours.date == roll.date {
-            overtakes(held, next, rule, at) == (roll.reason is :volume)
+            is_called_for(held, next, rule, since, at) == (roll.reason is :volume)
           } else {
             roll.reason is :volume
           }
@@ -127,16 +148,30 @@ spec fn is_first_due(market: Market, rule: Rule, since: Date, roll: Roll) -> Boo
     }
 }
 
-// No file has reached the deadline of the contract at `from`, and the next hasn't overtaken it.
+// No file has reached the deadline of the contract at `from`, and volume hasn't called for a roll.
 spec fn is_not_yet_due(market: Market, rule: Rule, from: Int, since: Date) -> Bool {
   if not 0 <= from < market.contracts.size - 1 { return false }
   held = market.contracts[from]
   next = market.contracts[from + 1]
   not data_reaches_deadline(market, rule, held) and every at, ours in held.bars {
     every theirs in next.bars {
-      not (is_chance(held, rule, since, ours, theirs) and overtakes(held, next, rule, at))
+      not (is_chance(held, rule, since, ours, theirs)
+        and is_called_for(held, next, rule, since, at))
     }
   }
+}
+
+// The contract at `from` has had a crossover on this day and no other, or none if there's no day.
+spec fn is_waiting_from(market: Market, rule: Rule, from: Int, since: Date, day: Date?) -> Bool {
+  if not 0 <= from < market.contracts.size - 1 { return false }
+  held = market.contracts[from]
+  next = market.contracts[from + 1]
+  (if day is some(date) {
+    any ours in held.bars { ours.date == date }
+  })
+    and every at, ours in held.bars {
+      is_crossover(held, next, rule, since, at) == (day == ours.date)
+    }
 }
 
 // The deadline has come, and there was no day on which to roll.

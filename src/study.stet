@@ -86,7 +86,7 @@ pub fn Study.new(root: Str, rule: Rule, take market: Market) -> Study {
 
 // Each rule has its own file, so that a rerun doesn't replace the series that it's compared with.
 pub fn Study.file_name(self) -> Text {
-  claim result.bytes == name_to_months(@root.bytes, @rule) + ".csv"
+  claim result.bytes == name_to_next_day(@root.bytes, @rule) + ".csv"
 
   var name = "{@root}-{@rule.days}d"
   if not @rule.uses_volume { name.add("-expiry-only") }

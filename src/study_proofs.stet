@@ -22,6 +22,11 @@ spec fn name_to_months(root: [u8], rule: Rule) -> [u8] {
   if rule.months is some(months) { with_word(name, "months" + months.bytes) } else { name }
 }
 
+spec fn name_to_next_day(root: [u8], rule: Rule) -> [u8] {
+  name = name_to_months(root, rule)
+  if rule.is_next_day { with_word(with_word(name, "next"), "day") } else { name }
+}
+
 spec fn with_word(name: [u8], word: [u8]) -> [u8] { name + "-" + word }
 
 spec fn before_last_word(name: [u8]) -> [u8] {
@@ -58,7 +63,7 @@ proof fn days_are_apart(a: [u8], x: Rule, b: [u8], y: Rule) {
 
 proof fn window_reads_back(root: [u8], rule: Rule) {
   spec name = name_to_window(root, rule)
-  claim last_initial(name) is not 'c' | 'm'
+  claim last_initial(name) is not 'c' | 'm' | 'd'
     and (last_initial(name) == 'w') == (rule.window is not none)
   claim if rule.window is some(days) {
     before_last_word(name) == name_to_days(root, rule)
@@ -70,7 +75,7 @@ proof fn window_reads_back(root: [u8], rule: Rule) {
 
 proof fn confirm_reads_back(root: [u8], rule: Rule) {
   spec name = name_to_confirm(root, rule)
-  claim last_initial(name) != 'm' and (last_initial(name) == 'c') == (rule.confirm != 1)
+  claim last_initial(name) is not 'm' | 'd' and (last_initial(name) == 'c') == (rule.confirm != 1)
   claim if rule.confirm != 1 {
     before_last_word(name) == name_to_window(root, rule)
       and last_word(name)[7..] == signed_decimal(rule.confirm)
@@ -81,7 +86,7 @@ proof fn confirm_reads_back(root: [u8], rule: Rule) {
 
 proof fn months_read_back(root: [u8], rule: Rule) {
   spec name = name_to_months(root, rule)
-  claim (last_initial(name) == 'm') == (rule.months is not none)
+  claim last_initial(name) != 'd' and (last_initial(name) == 'm') == (rule.months is not none)
   claim if rule.months is some(months) {
     before_last_word(name) == name_to_confirm(root, rule) and last_word(name)[6..] == months.bytes
   }
@@ -92,14 +97,29 @@ proof fn months_read_back(root: [u8], rule: Rule) {
   }
 }
 
+proof fn next_day_reads_back(root: [u8], rule: Rule) {
+  spec name = name_to_next_day(root, rule)
+  claim (last_initial(name) == 'd') == rule.is_next_day
+  claim if rule.is_next_day {
+    before_last_word(before_last_word(name)) == name_to_months(root, rule)
+  }
+
+  months_read_back(root, rule)  // Without next-day, the last word is an earlier one.
+  word_reads_back(name_to_months(root, rule), "next")
+  word_reads_back(with_word(name_to_months(root, rule), "next"), "day")
+}
+
 proof fn names_are_apart(a: [u8], x: Rule, b: [u8], y: Rule) {
-  require name_to_months(a, x) == name_to_months(b, y)
+  require name_to_next_day(a, x) == name_to_next_day(b, y)
   claim a == b and x == y
 
-  months_read_back(a, x)
-  months_read_back(b, y)
+  next_day_reads_back(a, x)
+  next_day_reads_back(b, y)
 
   // Each step takes the same word off the end of both names.
+  prove x.is_next_day == y.is_next_day and name_to_months(a, x) == name_to_months(b, y)
+  months_read_back(a, x)
+  months_read_back(b, y)
   prove x.months == y.months and name_to_confirm(a, x) == name_to_confirm(b, y)
   confirm_reads_back(a, x)
   confirm_reads_back(b, y)
