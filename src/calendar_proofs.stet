@@ -103,6 +103,54 @@ pub proof fn run_ignores_later_days(
   }
 }
 
+// With next-day, the rolls up to the day after `known` are the same, with the same reasons,
+// whatever the volumes after `known` turn out to be.
+pub proof fn next_day_ignores_unpublished_volume(
+  a: Market,
+  b: Market,
+  rule: Rule,
+  known: Date,
+  x: Calendar,
+  y: Calendar,
+  at: Int,
+) {
+  require rule.is_next_day, differ_in_later_volume(a, b, known)
+  require is_right(a, rule, x), is_right(b, rule, y)
+  require 0 <= at < x.rolls.size, time.days_between(known, x.rolls[at].date) <= 1
+  claim at < y.rolls.size and y.rolls[at] == x.rolls[at]
+  decreases at
+
+  starts_at(b, rule, y, x.first)
+  if at > 0 {
+    next_day_ignores_unpublished_volume(a, b, rule, known, x, y, at - 1)
+  }
+
+  spec since = held_since(a, x.first, x.rolls, at)
+  prove at <= y.rolls.size and since == held_since(b, y.first, y.rolls, at)
+  is_due_in_both(a, b, rule, known, since, x.rolls[at])
+  due_roll_is_a_chance(b, rule, since, x.rolls[at])
+  only_one_roll_is_due(b, rule, since, x.rolls[at], y.rolls[at])
+}
+
+proof fn is_due_in_both(a: Market, b: Market, rule: Rule, known: Date, since: Date, roll: Roll) {
+  require rule.is_next_day, differ_in_later_volume(a, b, known)
+  require time.days_between(known, roll.date) <= 1
+  require is_sound(a, rule, roll), is_first_due(a, rule, since, roll)
+  claim is_sound(b, rule, roll) and is_first_due(b, rule, since, roll)
+
+  spec held_a = a.contracts[roll.from]
+  spec held_b = b.contracts[roll.from]
+  spec next_a = a.contracts[roll.to]
+  spec next_b = b.contracts[roll.to]
+  prove every at, ours in held_a.bars {
+    if ours.date < roll.date {
+      is_crossover(held_a, next_a, rule, since, at) == is_crossover(held_b, next_b, rule, since, at)
+    }
+  } by {
+    run_ignores_later_days(held_a, next_a, held_b, next_b, rule, known, at + 1)
+  }
+}
+
 // Without a window or a confirmation, any day of higher volume is a crossover, and no other is.
 pub proof fn one_day_is_enough(held: Contract, next: Contract, rule: Rule, at: Int, theirs: Bar) {
   require rule.window is none, rule.confirm == 1

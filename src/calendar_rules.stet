@@ -121,6 +121,19 @@ spec fn agree_until(a: Contract, b: Contract, date: Date) -> Bool {
     })
 }
 
+// The two markets are the same, except perhaps for their volumes after the day `known`.
+spec fn differ_in_later_volume(a: Market, b: Market, known: Date) -> Bool {
+  a.contracts.size == b.contracts.size and every at, contract in a.contracts {
+    agree_until(contract, b.contracts[at], known) and has_same_closes(contract, b.contracts[at])
+  }
+}
+
+spec fn has_same_closes(a: Contract, b: Contract) -> Bool {
+  a.bars.size == b.bars.size and every at, bar in a.bars {
+    b.bars[at].date == bar.date and b.bars[at].close == bar.close
+  }
+}
+
 spec fn data_reaches_deadline(market: Market, rule: Rule, held: Contract) -> Bool {
   any contract in market.contracts { days_left(held, contract.last_day()) <= rule.days }
 }
