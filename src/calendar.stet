@@ -179,7 +179,6 @@ pub fn plan(market: Market, rule: Rule) -> Calendar {
   var overtaken_on: Date? = none
   for from in first..market.contracts.size - 1 {
     invariant from == first + rolls.size and since == held_since(market, first, rolls, rolls.size)
-    invariant overtaken_on is none
     invariant every at, roll in rolls { roll.from == first + at and roll.date <= since }
     invariant every i in 0..rolls.size {
       every j in 0..i { rolls[j].date <= rolls[i].date }

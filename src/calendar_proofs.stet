@@ -79,7 +79,7 @@ proof fn volume_roll_is_into_busier(market: Market, rule: Rule, since: Date, rol
   prove every at, ours in held.bars {
     if overtakes(held, next, rule, at) { is_in_window(held, rule, ours.date) }
   } by {
-    run_is_in_window(held, next, rule, at)
+    run_is_in_window(held, next, rule, at)  // Before the window, there's no run at all.
   }
 }
 

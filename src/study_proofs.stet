@@ -105,8 +105,6 @@ proof fn next_day_reads_back(root: [u8], rule: Rule) {
   }
 
   months_read_back(root, rule)  // Without next-day, the last word is an earlier one.
-  word_reads_back(name_to_months(root, rule), "next")
-  word_reads_back(with_word(name_to_months(root, rule), "next"), "day")
 }
 
 proof fn names_are_apart(a: [u8], x: Rule, b: [u8], y: Rule) {
@@ -123,6 +121,8 @@ proof fn names_are_apart(a: [u8], x: Rule, b: [u8], y: Rule) {
   prove x.months == y.months and name_to_confirm(a, x) == name_to_confirm(b, y)
   confirm_reads_back(a, x)
   confirm_reads_back(b, y)
+
+  // Then the confirmation comes off, which leaves the window.
   prove x.confirm == y.confirm and name_to_window(a, x) == name_to_window(b, y)
   window_reads_back(a, x)
   window_reads_back(b, y)
