@@ -46,10 +46,11 @@ crossover, however thin the trading, and uses every month. These words can follo
 
 | Word | What it does |
 |-|-|
-| `expiry-only` | Ignores volume. It can't go with `within` or `confirm`. |
+| `expiry-only` | Ignores volume. It can't go with `within`, `confirm` or `next-day`. |
 | `within=30` | Counts volume only with 30 or fewer calendar days left to the held contract's expiry. It can't be less than the rule's days. |
 | `confirm=2` | Needs the next contract's volume to be higher on 2 days running, inside any window. A tie or lower volume breaks the run, and a day that either file lacks doesn't. Days before the held contract was entered count too. The deadline doesn't wait. |
 | `months=GJMQZ` | Uses only those delivery months, as if the other files weren't there. FGHJKMNQUVXZ are January to December. At least one has to have a file. |
+| `next-day` | Rolls at the close of the first day after the crossover that both files have, even if volume swings back that day. The deadline doesn't wait. |
 
 Crude trades every month, but stray lots in far ones can set off a roll years early. Gold lists twelve
 months and trades five, and its volume moves on about a month before expiry. So these are sensible:
@@ -57,10 +58,19 @@ months and trades five, and its volume moves on about a month before expiry. So 
     roll crude 5 within=30 confirm=2
     roll gold 25 within=60 confirm=2 months=GJMQZ
 
+A day's volume is published after its close, so nobody could have rolled at the close of the crossover
+itself. Add `next-day` to keep that knowledge out of a backtest. The date, days left, closes and gap
+are then those of the day of the roll, and the new contract's own crossover can be on that day or
+later. A crossover on the last day that the deadline allows rolls that same day, with the reason
+`deadline`. If the files end before both the next day and the deadline, the old contract is still held:
+
+    Note: crude_H26 was overtaken on 2026-02-10, and rolls on the next day that both files have.
+
 A word can be given only once. Headings, file names and the history have the words in the table's
 order, with months in capitals and in calendar order, and without `confirm=1`. So that gold series is
-`gold-25d-within60-confirm2-monthsGJMQZ.csv`. `rerun N RULE` replaces the whole rule, and `compare`
-works across different months.
+`gold-25d-within60-confirm2-monthsGJMQZ.csv`, and `5 next-day within=30` gives
+`crude-5d-within30-next-day.csv`. `rerun N RULE` replaces the whole rule, and `compare` works across
+different months.
 
 ## Files
 **Contracts** are CSV files, one each, named like `crude_H26.csv` (the root is what comes before the
@@ -80,10 +90,16 @@ For any contracts and any rule, whenever a calendar and a series are made:
 - Each roll goes from the held contract to one that expires later.
 - Each roll is at least the rule's number of days before the held contract's expiry. No price comes
   from a contract past that deadline, unless there's no later contract.
-- Each roll is on the first day that the rule's window and confirmation allow, if it uses volume, or
-  else on the last day by the deadline that both contracts have. No roll that's due is left out.
-- A volume roll is inside the window, and into a contract that's busier that day. Whether a day is a
-  crossover depends on no later day's rows. Without `within` or `confirm`, any day of higher volume is.
+- A volume roll is on the first day that the rule's window and confirmation allow, or with `next-day`
+  on the next day that both contracts have. If there's no such day by the deadline, the roll is on the
+  last day by the deadline that both have. No roll that's due is left out.
+- A volume roll is inside the window, and into a contract that's busier that day, or with `next-day`
+  on an earlier day in the window. Whether a day is a crossover depends on no later day's rows.
+  Without `within` or `confirm`, any day of higher volume is.
+- With `next-day`, a roll rests only on volume from days before it. If the volumes of its day and all
+  later ones were different, any calendar that's made would have that same roll, for the same reason.
+- The day for the note that a contract was overtaken is that of its crossover, and there's one just
+  when a roll is waiting for its next day.
 - No day appears twice. The series has the held contract's rows, all of them and no others.
 - All of one contract's prices move by the same amount, so its day-to-day changes are the raw ones.
   At each roll that amount changes by exactly the gap between the two closes of that day.
