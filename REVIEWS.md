@@ -1,0 +1,54 @@
+# Reviews
+
+## 2027-01-07, after `next-day`
+No wrong calendar or series came from sound files. Two bugs turned up, and both need a rare setup.
+
+Tried, all on the built program:
+- 6,000 rolls on random markets, with every word of a rule, against a separate model. The calendars,
+  the series, the notes of a waiting roll and which rolls were refused all agreed.
+- Odd numbers, dates, quotes, line ends, roots, rules and `--out` folders. Links, files cut short, a
+  write that fails partway, six sessions at once, and the program's output piped back in.
+- At a terminal: typing ahead, pasting, Ctrl-C, Ctrl-D, Ctrl-R, SIGTERM, and slow or failing pagers.
+- 492 contracts of nine years each, among 50,000 other files, with 200,000 commands in the history.
+  Three rolls, a comparison and the history took 2.4 seconds in all.
+
+### Bugs
+1. **A roll overwrites a contract whose file is a link to where the series goes.** It takes a contract
+   that's stored under a series' name, so it's unlikely, but the data is lost.
+
+       cp -r sample d; mkdir d/s
+       mv d/crude_H26.csv d/s/crude-5d.csv; ln -s s/crude-5d.csv d/crude_H26.csv
+       echo roll crude 5 | tmp/main d --out d/s
+
+   It should refuse, since contract files are never changed (NOTES.md, rule 6). It printed
+   `Wrote 4 days to d/s/crude-5d.csv` and exited with 0. `d/crude_H26.csv` then held the series.
+2. **A history that's cut short gains a command that nobody typed, and the later numbers shift.** Let
+   the history's file hold `roll crude 5`, a newline, and `roll crude 1` with no newline, as a crash
+   while saving `roll crude 10` could leave it. On `sample`, type `roll crude 8` and `history`, which
+   lists `2  roll crude 8`. Quit, start again, and type `rerun 2`. It should roll with 8 days, since
+   NOTES.md lets numbers change only for sessions that are open together. It rolled with 1 day and
+   wrote `crude-1d.csv`, and `roll crude 8` had become command 3.
+
+### For the owner to decide
+Each of these was seen, and none breaks a written rule. The ones likeliest to hurt are first.
+1. **Should a row of zeros count as a price?** Some vendors write one for a day with no trades. In
+   `sample`, set crude_J26's prices and volume on 2026-02-13 to 0. `roll crude 5` rolls that day with a
+   gap of -71, and the series' close jumps from 0 to 71. There's no note.
+2. **Should a file that's out of date get a note?** If crude_H26 (expiry 2026-02-20) stops on 01-12 and
+   the others run to 02-27, `roll crude 5` gives a `deadline` roll on 01-12, with 39 days left and no
+   note. Likewise one mistyped date, 04-16 for 02-16 in crude_K26, makes crude_J26's deadline count, so
+   it's rolled on 02-27 with 21 days left.
+3. **Should a Friday's calendar warn of a deadline that weekend?** Drop the 2026-02-17 rows from
+   `sample`. `roll crude 5 next-day` says that crude_H26 "rolls on the next day that both files have",
+   and `5 expiry-only` says only "There are no rolls". With those rows back, both roll on Friday 02-13,
+   so someone who trades by the calendar has missed the roll. And `compare` of the two on that Friday
+   says "Neither has any rolls", with no word of the one that's waiting.
+4. **Is it right that `next-day` can roll on the crossover's own day?** On `sample` it does, with the
+   reason `deadline`. This is NOTES.md's open question. That roll doesn't depend on the day's volume.
+5. **Should a month whose name reads as another root get a warning?** With `Crude_J26.csv` or
+   `crude_J26_v2.csv` between crude_H26 and crude_K26, crude rolls from H to K and says nothing.
+6. **Should a file with no final newline get a warning?** If close is its last column, and a download
+   stops in the middle of `71.00`, the series has a close of 7, though that day's low is 70.
+7. **Should two folders of contracts share `./continuous`?** A roll from a second folder replaces the
+   first's series for that root and rule, without a word. README.md names a like gap, for the roots CL
+   and cl on a disk that ignores case. That one wasn't tried, for lack of such a disk.
