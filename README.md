@@ -92,14 +92,17 @@ For any contracts and any rule, whenever a calendar and a series are made:
   from a contract past that deadline, unless there's no later contract.
 - A volume roll is on the first day that the rule's window and confirmation allow, or with `next-day`
   on the next day that both contracts have. If there's no such day by the deadline, the roll is on the
-  last day by the deadline that both have. No roll that's due is left out.
-- A volume roll is inside the window, and into a contract that's busier that day, or with `next-day`
-  on an earlier day in the window. Whether a day is a crossover depends on no later day's rows.
-  Without `within` or `confirm`, any day of higher volume is.
-- With `next-day`, a roll rests only on volume from days before it. If the volumes of its day and all
-  later ones were different, any calendar that's made would have that same roll, for the same reason.
-- The day for the note that a contract was overtaken is that of its crossover, and there's one just
-  when a roll is waiting for its next day.
+  last day by the deadline that both have.
+- No roll that's due is left out. A deadline roll is due only once one of the files reaches the
+  deadline. So if that's on a weekend, Friday's roll doesn't show until the next week's rows are in.
+- A volume roll is inside the window, and the new contract has the higher volume that day. With
+  `next-day`, it had the higher volume on an earlier day in the window.
+- Whether a day is a crossover depends on no later day's rows. Without `within` or `confirm`, any day
+  of higher volume is one.
+- With `next-day`, a roll rests only on volume from days before it. Changing the volumes of its day
+  or of later ones changes neither the roll nor its reason.
+- With `next-day`, a crossover that's still waiting for its roll is always found, with the right date,
+  and none is made up. The deadline can still come first, and put the roll on the crossover's own day.
 - No day appears twice. The series has the held contract's rows, all of them and no others.
 - All of one contract's prices move by the same amount, so its day-to-day changes are the raw ones.
   At each roll that amount changes by exactly the gap between the two closes of that day.
@@ -107,27 +110,29 @@ For any contracts and any rule, whenever a calendar and a series are made:
 - The days that are counted as left out are just those, after the series' first, that some contract
   has and the series doesn't.
 
-The steps that turn a root's rows into a series refuse in these cases, and no others:
+Reading and saving files can fail, as NOTES.md describes. Apart from that, a root is refused in these
+cases, and in no others:
 - A contract has no rows, a date twice or a row after its expiry, or two contracts expire together.
 - No calendar keeps the rule. If one does, it's the only one, and it's the one that's made.
 - An adjusted price would be beyond 10 billion either way.
 
 For each roll command, once its root and rule are settled:
-- The series that's saved is made with that root and that rule, from contracts that were read for
-  that root from your folder, and the calendar that's shown is that series' own.
-- Only files whose names were read as that root, and as one of any `months`, are opened. Choosing
-  among the names leaves out none of those. It refuses only if there are none, or if the rule has
-  `months` and one of the root's names gives no month.
+- The series that's saved is made with that root and that rule, and the calendar that's shown is that
+  series' own.
+- The files that are chosen from your folder are all those whose names were read as that root, or with
+  `months`, as that root and one of those months. No other file is opened. The choice fails only if
+  there's no such file, or if the rule has `months` and one of the root's names gives no month.
 - Each contract keeps the name that it was read under. The calendar's heading starts with the root.
   The series' file name has the root and the rule, and no other root or rule gives that name. A disk
   that ignores case still has one file for the roots CL and cl.
-- Only a roll saves a series. The program changes no other file, apart from the history.
+- Only a roll saves a series. The program writes nothing else, apart from the history.
 
 ## Where the proofs stop
 They begin with the rows that were read, and end before a calendar or a series is turned into text.
 They don't say that the program never crashes, or cover what your pager does. These are only tested:
-- Listing the folder, reading a root and a month from a name, naming contracts after their files and
-  reading their rows, and that reading and saving refuse nothing that's sound.
+- That every chosen file is then read, and becomes a contract with that file's name and all its rows.
+- Listing the folder, reading a root and a month from a name, and that reading and saving refuse
+  nothing that's sound.
 - That `months` gives the same calendar and series as a folder of only those months, on drawn markets.
 - Reading a rule's words, refusing wrong ones, and spelling them in headings and the history.
 - The text of the series, the calendar, its notes, a comparison and a refusal. On thousands of drawn
@@ -135,8 +140,10 @@ They don't say that the program never crashes, or cover what your pager does. Th
 - That the dates, closes and gaps that are printed agree with the series' file and the contracts'.
   Both outputs are read back, for drawn markets and for 40 years of contracts in the built program.
 - Matching roots, the prompt, the history, choosing the rules to rerun or compare, and paging.
-- That the series' name is joined rightly to the `--out` folder and never leads to a contract's file,
-  that a refusal leaves the earlier series alone, and that a crash leaves no half-written one.
+- That the series goes in the `--out` folder, that a refusal leaves the earlier series alone, and that
+  a crash leaves no half-written one.
+- That a series doesn't replace a contract. It does in one known case: if the contract's file is a link
+  to the very file that the series is saved as (see REVIEWS.md).
 - That a file's name can't drive your terminal.
 
 ## What's checked as it runs
