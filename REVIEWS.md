@@ -52,3 +52,62 @@ Each of these was seen, and none breaks a written rule. The ones likeliest to hu
 7. **Should two folders of contracts share `./continuous`?** A roll from a second folder replaces the
    first's series for that root and rule, without a word. README.md names a like gap, for the roots CL
    and cl on a disk that ignores case. That one wasn't tried, for lack of such a disk.
+
+## 2027-01-07, a second look at the same code
+No wrong calendar, series or comparison came from sound files that were named as README.md says. Two
+small bugs turned up, and neither loses data. All that the first review lists is still open.
+
+Tried, all on the built program:
+- 1,372 comparisons on random markets, with every word of a rule and dates from year 1 to 9999. Each
+  table agreed with its two rolls' own calendars, and `compare` alone chose the right earlier rule.
+- 2,000 sessions of jumbled commands, most on a damaged file. None crashed.
+- Replacing, moving and relinking the folders during a session, and removing the history's.
+- Searching, rolling and rerunning 50 roots with symbols or in other scripts, and names that aren't
+  UTF-8. Copies, backups, folders, pipes and series among the contracts.
+- A history that's a link or has stray bytes, and one of 20,000 rolls given as the program's own input.
+- The real `less` on a calendar of 503 rolls, with Ctrl-C, Ctrl-Z and a closed terminal. Resizing the
+  window at the prompt. A sweep of 200 rules on those 42 years, each with a `compare`, took 53 seconds.
+
+### Bugs
+1. **A canceled `rerun` doesn't count as a roll.** On `sample`, with an empty history, type these. Press
+   Ctrl-C at each "Which root?". An answer that isn't in the list does the same.
+
+       roll crd 7
+       roll crude 5
+       roll crude 8
+       rerun 1 6
+       compare
+
+   `compare` should fail, as it does straight after the canceled `roll crd 7`. NOTES.md says that it
+   fails if the latest roll gives no calendar, "even one that was canceled", and that the history has
+   a roll in full, however it was reached. It compared 5 days with 8, though its heading did say so.
+   The history had `rerun 1 6` for `roll crd 6`, and a `rerun` of that line said that it "isn't a roll".
+2. **A series goes in the folder of contracts if the folder for series becomes a link to it during a
+   session.** That's unlikely. With no `continuous` yet:
+
+       cp -r sample d
+       (sleep 1; ln -s d continuous; echo roll crude 5) | tmp/main d
+
+   It should refuse, since NOTES.md says that series can't be written there. It wrote `d/crude-5d.csv`
+   and exited with 0. With a root crude_brent, the stray `crude_brent-5d.csv` was then read as one of
+   crude's contracts, and `roll crude 5` was refused.
+
+### For the owner to decide
+Each of these was seen, and none breaks a written rule. The ones likeliest to hurt are first.
+1. **Should any ending after the last `_` make a contract of that root?** It can join two markets in
+   one series. Name `sample`'s files `CME_CLH2026.csv` and `CME_CLJ2026.csv`, with the exchange in
+   front, and add a busier `CME_NGH2026.csv` that closes at 3.10 and expires on 2026-02-25. The only
+   root is CME, and `roll CME 5` rolls from crude into natural gas with a gap of -67.4 and no note.
+   Likewise `crude_brentK26.csv` joins crude. The calendar does show the names.
+2. **Should a piped `roll` search when its root is missing?** Take a script of `roll crude 5`, a blank
+   line and `roll gold 5`, on a folder that has crude_brent and gold but no crude. The blank line picks
+   crude_brent, so no series for crude is written, yet the exit code is 0. Without the blank line it's
+   1, but `roll gold 5` is taken as the answer and never runs.
+3. **Should a script's `rerun 1` mean its own first command?** It means the first in the history that all
+   sessions share. If that's `roll gold 5`, a script of `roll crude 5` and `rerun 1 8` writes
+   `gold-8d.csv` and exits with 0.
+4. **Should days before the first contract's rows get a note?** Drop the first two rows of `sample`'s
+   crude_H26. The series starts on 02-13 with no note, though crude_J26 has 02-11 and 02-12. So one
+   short file at the front can hide all the earlier days that the other files have.
+5. **Should a contract in a subfolder get a warning?** With crude_H26 moved to a subfolder `2025`,
+   `roll crude 5` says "There are no rolls", and writes a series of crude_J26 alone.
