@@ -1,10 +1,7 @@
 # Notes
 
 ## Open questions
-- **What should `next-day` do if the day after a crossover is past the deadline?** The ticket puts the
-  roll off to that day, but rule 2 forbids a late roll, and is kept. So the roll is on the last day
-  that the deadline allows, which is the crossover's own. Its reason is `deadline`, since it would
-  have happened whatever that day's volume was.
+None.
 
 ## Rules that must always hold
 1. My series never rolls to a contract that expires earlier than the one it holds.
