@@ -2,6 +2,9 @@
 import time { Date }
 import ./contracts { Amount, Bar, Contract, Price, Volume }
 
+pub const sample_march: Str = embed "../sample/crude_H26.csv"
+pub const sample_april: Str = embed "../sample/crude_J26.csv"
+
 pub fn day(number: Int) -> Date {
   Date.of(2025, 12, 31)?.plus_days(number) else panic("the day is in range")
 }
