@@ -106,6 +106,13 @@ ExpiryChanges is Shown {
 pub fn parse_contract(name: Str, text: Str) -> Contract {
   claim if succeeds { result.name == name }
 
+  // A row of zeros never becomes a day's prices.
+  claim if succeeds {
+    every bar in result.bars {
+      bar.open != 0 or bar.high != 0 or bar.low != 0 or bar.close != 0 or bar.volume != 0
+    }
+  }
+
   var reader = csv.named_reader(text, ',')
   reader.rename_columns(column => column.trim().lower_ascii())
 

@@ -85,6 +85,23 @@ test "a cell is never taken from the wrong column" {
     == "two columns have the same name, on line 1"
 }
 
+test "a row counts unless its four prices and its volume are all zero" {
+  prices = List.filled_by(4, _ => each("0", "0.00000001", "-1"))
+  cells = prices + [each("0", "1")]
+  text = "{header}2026-01-01,1,1,1,1,5,2026-01-20\n2026-01-02,{cells.join(",")},2026-01-20\n"
+  expect (parse_contract("H", text).bar_on(day(2)) is none) == cells.all(cell => cell == "0")
+}
+
+test "a row of zeros still needs cells that can be read" {
+  text = header + "2026-01-01,1,1,1,1,5,2026-01-20\n"
+  expect problem(text + "2026-02-30,0,0,0,0,0,2026-01-20\n")
+    == "date: must be a date, such as 2026-01-02, on line 3"
+  expect problem(text + "2026-01-02,0,0,0,0,0,0\n")
+    == "expiry: must be a date, such as 2026-01-02, on line 3"
+  expect problem(text + "2026-01-02,0,0,0,,0,2026-01-20\n")
+    == "close: is empty, but must be a number with at most 8 decimal places, on line 3"
+}
+
 test "a price is never rounded" {
   expect problem(header + "2026-01-01,1,1,1,0.123456789,5,2026-01-20\n")
     == "close: must be a number with at most 8 decimal places, on line 2"

@@ -1,7 +1,9 @@
 // Tries rows of zeros through the real main, on a simulated machine.
-import server/scenarios { CommandResult, read_file }
+import random
+import server/scenarios { CommandResult, read_file, run_command, write_file }
+import ./drawn_markets { File, later_words, random_files, random_rule }
 import ./rule_words { session, with_files }
-import ./samples { sample_april, sample_march }
+import ./samples { day, sample_april, sample_march }
 
 test "no roll is made at a row of zeros" with scenarios {
   april = sample_april.replace("72.00,73.00,71.00,72.75,700", "0,0,0,0,0")
@@ -84,5 +86,48 @@ test "a price can really be zero" with scenarios {
 
         """,
     }
+  })
+}
+
+const zeros: List<Text> = ["0", "0.00", "-0", "+0.0", "00", ".0", " 0 ", `"0"`, "0.000000000"]
+
+// They can go on any line, repeat a date, follow the expiry or give another expiry.
+fn with_zero_rows(file: File, edit rng: random.Rng) -> Text {
+  var lines: List<Text> = file.text().lines().map(line => "{line}\n")
+  for _ in 0..rng.below(6) {
+    cells = List.filled_by(5, _ => zeros[rng.below(zeros.size)]).join(",")
+    (today, expiry) = (rng.below(file.expiry + 9), file.expiry + rng.below(4) / 3)
+    lines.insert(1 + rng.below(lines.size), "{day(today)},{cells},{day(expiry)}\n")
+  }
+
+  lines.join("")
+}
+
+test "rows of zeros change no calendar, series, comparison or refusal" with scenarios {
+  with_files([], () => {
+    var rng = random.new(8), with_rolls = 0
+    for number in 0..100 {
+      for file in random_files(edit rng) {
+        write_file("plain{number}/{file.name}.csv", file.text())
+        write_file("padded{number}/{file.name}.csv", with_zero_rows(file, edit rng))
+      }
+
+      rule = random_rule(edit rng)
+      words = (if rule.uses_volume { "" } else { " expiry-only" })
+        + later_words(rule).map(word => " {word}").join("")
+      input = "roll c 2\nroll c {rule.days}{words}\ncompare\n"
+      series = "c-{rule.days}d{words.replace(" ", "-").replace("=", "")}.csv"
+      [plain, padded] = ["plain", "padded"].map(folder => {
+        write_file("/home/ann/.local/state/rollcal/history", "")
+        result = run_command("{folder}{number} --out {folder}{number}/out", input: input)
+        shown = CommandResult { ..result, stdout: result.stdout.replace(folder, "") }
+        (shown, read_file("{folder}{number}/out/{series}"))
+      }) else panic("there are two folders")
+
+      expect padded == plain
+      if plain.1 is not none and plain.0.stdout.contains("old close") { with_rolls += 1 }
+    }
+
+    expect with_rolls > 20
   })
 }
