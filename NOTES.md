@@ -21,6 +21,7 @@ None.
     it did before there was such a word.
 11. No rule's series replaces another's.
 12. With `next-day`, a volume roll rests only on volume from days before it.
+13. Adding or removing rows of zeros never changes my calendar or series.
 
 ## Other rules
 - Without `within` or `confirm`, one day of higher volume is a crossover, however thin the trading.
@@ -45,6 +46,8 @@ None.
 - A root is also refused if one of its files can't be read, is a link out of the folder, isn't UTF-8,
   has two columns of one name, or has a row that's short, long or has an empty cell that's needed.
   Blank lines are skipped. A volume has to be whole, and no number can have commas or an exponent.
+- A row of zeros can repeat a date, follow the expiry or give another expiry. It's refused only if it
+  can't be read, as with a date that isn't one.
 - A price with more than eight decimal places is refused, and never rounded.
 - No series is written if an adjusted price would be beyond 10 billion either way.
 - With `months`, all of those rules look only at the files of those months. It's enough that one of

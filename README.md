@@ -79,6 +79,11 @@ any order. Dates are written 2026-02-13, and rows can be in any order. Prices ar
 eight decimal places, between -10 and 10 billion. For `months`, every name of the root has to go on
 with a month's letter, in either case, with digits before or after: `CLH26`, `crude_H26`, `crude_2026h`.
 
+**A row of zeros,** whose open, high, low, close and volume are all zero, counts as if it weren't in
+the file, since some vendors write one for a day with no trades. A file of only those has no rows.
+Any other row counts, because a price can really be zero. So if your vendor marks such a day in another
+way, as with a close of 0 beside other prices, that 0 is taken for a price.
+
 **A series** has date, open, high, low, close, volume, contract and adjustment. A roll happens at the
 close, so its day comes from the old contract. The gap, which is the new close less the old, is added
 to that day and all before it. The newest contract keeps its raw prices, and old ones can go negative.
@@ -122,6 +127,7 @@ For each roll command, once its root and rule are settled:
 - The files that are chosen from your folder are all those whose names were read as that root, or with
   `months`, as that root and one of those months. No other file is opened. The choice fails only if
   there's no such file, or if the rule has `months` and one of the root's names gives no month.
+- No row of zeros is among a contract's rows.
 - Each contract keeps the name that it was read under. The calendar's heading starts with the root.
   The series' file name has the root and the rule, and no other root or rule gives that name. A disk
   that ignores case still has one file for the roots CL and cl.
@@ -130,7 +136,8 @@ For each roll command, once its root and rule are settled:
 ## Where the proofs stop
 They begin with the rows that were read, and end before a calendar or a series is turned into text.
 They don't say that the program never crashes, or cover what your pager does. These are only tested:
-- That every chosen file is then read, and becomes a contract with that file's name and all its rows.
+- That every chosen file is then read, and becomes a contract with that file's name and all its rows
+  but those of zeros. That adding rows of zeros changes nothing, on drawn markets.
 - Listing the folder, reading a root and a month from a name, and that reading and saving refuse
   nothing that's sound.
 - That `months` gives the same calendar and series as a folder of only those months, on drawn markets.

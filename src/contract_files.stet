@@ -120,6 +120,9 @@ pub fn parse_contract(name: Str, text: Str) -> Contract {
   while reader.next() {
     Row { date, open, high, low, close, volume, expiry } =
       reader.decode<Row>(csv.RecordOptions { trim_cells: true })
+
+    // Some vendors write a row of zeros for a day with no trades. Not even its expiry counts.
+    if open == 0 and high == 0 and low == 0 and close == 0 and volume == 0 { continue }
     if first_expiry is none { first_expiry = expiry }
     if first_expiry != expiry { fail ExpiryChanges { line: reader.line } }
     bars.push(Bar { date, open, high, low, close, volume })
