@@ -1,3 +1,4 @@
+import random
 import ./samples { day }
 
 fn root(file_name: Str) -> Text? { parse_name(file_name)?.root }
@@ -40,6 +41,66 @@ test "a name gives its own market's root or none, and never one that another cou
 
   // No reader of names can tell au2012, December 2020, from the root a in September 2012.
   if year % 100 is not 19 | 20 { expect root("{market}{yy}{mm}.csv") is none }
+}
+
+// It's built from its parts, so its symbol is known without reading it. "" is no symbol.
+data DrawnName { file: Text, symbol: Text }
+
+const symbols: List<Text> = ["CL", "cl", "NG", "B", "6E", "brent", "junk", "Marchx", "原油"]
+
+const english_months =
+  "January February March April May June July August September October November December"
+
+fn pick(choices: [Text], edit rng: random.Rng) -> Text { choices[rng.below(choices.size)] }
+
+fn name_with(symbol: Str, edit rng: random.Rng) -> DrawnName {
+  month = rng.below(12)
+  code = month_codes[month..month + 1]
+  english = english_months.words().list()[month]
+  year = pick(["6", "26", "1999", "2026"], edit rng)
+  endings: List<Text> = if symbol.is_empty() {
+    [
+      "{code}{year}",
+      "{year}{code}",
+      "{year}Q1",
+      "-{code}{year}",
+      "{year}03",
+      "{english}{year}",
+      "{english[..3]}{year}",
+      "CL{english[..3]}{year}",
+      "CL{code}",
+      "CL{code}2604",
+      "CLA{year}",
+    ]
+  } else {
+    ["{code}{year}"]
+  }
+
+  ending = pick(endings, edit rng)
+  cased = pick([ending, ending.lower_ascii(), ending.upper_ascii()], edit rng)
+  DrawnName { file: "a_b_{symbol}{cased}.csv", symbol }
+}
+
+test "a root's files are chosen just if their names are all of one market" {
+  var rng = random.new(9), accepted = 0, refused = 0
+  for _ in 0..3000 {
+    markets = [pick(symbols, edit rng), pick(symbols, edit rng), "", ""]
+    drawn = List.filled_by(1 + rng.below(4), _ => name_with(pick(markets, edit rng), edit rng))
+    files: List<Text> = ["a_NGH26.csv"] + drawn.map(name => name.file)
+    is_one_market = drawn.all(name => name.symbol == drawn[0].symbol)
+
+    chosen = choose(files.filter_map(file => parse_name(file)), "a_b", none) catch e {
+      named = drawn.filter(name => "{e}".contains(name.file))
+      expect named.any(name => name.symbol != named[0].symbol)
+      refused += 1
+      continue
+    }
+
+    expect is_one_market and chosen.map(name => name.file) == files[1..]
+    if drawn.size > 1 { accepted += 1 }
+  }
+
+  expect accepted > 300 and refused > 300
 }
 
 const header = "date,open,high,low,close,volume,expiry\n"
