@@ -61,7 +61,8 @@ None.
 - A name with no `_` has to end in a month's letter and a year: 6, 26, or 1900 to 2099. So
   `au2604.csv` gives no root. `au2012.csv` and `ZN26.csv` do read that way, as the roots a and Z,
   and need a `_` to mean anything else.
-- Roots that differ only in case are different roots.
+- Roots that differ only in case are different roots, and the same goes for symbols. A symbol's
+  letter can be of any script, and spaces in it count. A name with no `_` has no symbol.
 - The folder of contracts can itself be a link, though a file in it can't be a link to another folder.
 - Series can't be written to the folder of contracts itself.
 - Each root and rule has its own series file. A roll replaces it, and one that fails leaves it alone.

@@ -79,6 +79,14 @@ any order. Dates are written 2026-02-13, and rows can be in any order. Prices ar
 eight decimal places, between -10 and 10 billion. For `months`, every name of the root has to go on
 with a month's letter, in either case, with digits before or after: `CLH26`, `crude_H26`, `crude_2026h`.
 
+**A root has to be one market.** A name's symbol is what stands between its last `_` and a closing
+month's letter and year, if it has a letter in it: CL in `CME_CLH2026.csv`, or brent in
+`crude_brentK26.csv`. Other names have none, nor do those that end in an English month's name, whole or
+in three letters, and a year, like `gold_JUN26.csv`. Unless a root's names all have the same symbol, or
+all have none, `roll` and `compare` refuse it. Rename its files like `CME_CL_H2026.csv`. Names can't
+always tell markets apart: `CME_CL2603.csv` and `CME_NG2603.csv` have no symbol, and would be joined. So
+look at the contracts that the calendar names.
+
 **A row of zeros,** whose open, high, low, close and volume are all zero, counts as if it weren't in
 the file, since some vendors write one for a day with no trades. A file of only those has no rows.
 Any other row counts, because a price can really be zero. So if your vendor marks such a day in another
@@ -125,8 +133,9 @@ For each roll command, once its root and rule are settled:
 - The series that's saved is made with that root and that rule, and the calendar that's shown is that
   series' own.
 - The files that are chosen from your folder are all those whose names were read as that root, or with
-  `months`, as that root and one of those months. No other file is opened. The choice fails only if
-  there's no such file, or if the rule has `months` and one of the root's names gives no month.
+  `months`, as that root and one of those months. No other file is opened. The choice fails just if
+  there's no such file, if two of the root's names were read with different symbols or only one with a
+  symbol, or if the rule has `months` and one of the root's names gives no month.
 - No row of zeros is among a contract's rows.
 - Each contract keeps the name that it was read under. The calendar's heading starts with the root.
   The series' file name has the root and the rule, and no other root or rule gives that name. A disk
@@ -138,8 +147,8 @@ They begin with the rows that were read, and end before a calendar or a series i
 They don't say that the program never crashes, or cover what your pager does. These are only tested:
 - That every chosen file is then read, and becomes a contract with that file's name and all its rows
   but those of zeros. That adding rows of zeros changes nothing, on drawn markets.
-- Listing the folder, reading a root and a month from a name, and that reading and saving refuse
-  nothing that's sound.
+- Listing the folder, reading a root, a month and a symbol from a name, and that reading and saving
+  refuse nothing that's sound.
 - That `months` gives the same calendar and series as a folder of only those months, on drawn markets.
 - Reading a rule's words, refusing wrong ones, and spelling them in headings and the history.
 - The text of the series, the calendar, its notes, a comparison and a refusal. On thousands of drawn

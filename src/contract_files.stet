@@ -1,38 +1,57 @@
 // What a contract's file is called, and what it holds.
 import csv
 import time { Date }
+import unicode
 import ./contracts { Bar, BadContract, Contract, Price, Volume }
 import ./delivery { Months, month_codes }
 
-// `month` is a capital letter, or none if the name gives no month.
-pub data FileName { file: Text, root: Text, contract: Text, month: u8? }
+// `month` is a capital letter, or none if the name gives no month. `symbol` is a market that's
+// named after the root, as CL is in CME_CLH2026.csv.
+pub data FileName { file: Text, root: Text, contract: Text, month: u8?, symbol: Text? = none }
 
 const digits = ascii_set("0123456789")
+
+const month_names: List<Text> = [
+  "january", "february", "march", "april", "may", "june", "july", "august", "september", "october",
+  "november", "december",
+]
 
 // Hidden files don't count, since editors and file systems leave them beside the real ones.
 pub fn is_csv(file_name: Str) -> Bool {
   file_name.lower_ascii().ends_with(".csv") and not file_name.starts_with(".")
 }
 
-// Reads a name such as crude_2026H.csv, or an exchange's symbol such as CLH26.csv.
+// Reads a name such as crude_2026H.csv, or an exchange's code such as CLH26.csv.
 pub fn parse_name(file_name: Str) -> FileName? {
   // Once a name is in a calendar, its line break couldn't be told from the calendar's own.
   if not is_csv(file_name) or file_name.has('\n') { return none }
   (contract, _) = file_name.cut_last('.')
   (before, after) = contract.cut_last('_')
-  root = if after is none { try root_of_symbol(contract) } else { before }
+  root = if after is none { try before_month(contract) } else { before }
   if root.is_blank() { return none }
   month = delivery.month_in(after else contract.trim_prefix(root))
-  FileName { file: file_name, root: root.trim(), contract, month }
+  symbol = if after is some(ending) { symbol_in(ending) } else { none }
+  FileName { file: file_name, root: root.trim(), contract, month, symbol }
 }
 
-fn root_of_symbol(symbol: Str) -> Str? {
-  month_at = try symbol.bytes.find_last_where(byte => not digits.has(byte))
-  if is_year(symbol.bytes[month_at + 1..]) and month_codes.has(symbol[month_at].upper_ascii()) {
-    symbol[..month_at]
+// Returns what comes before a closing month's letter and year.
+fn before_month(code: Str) -> Str? {
+  month_at = try code.bytes.find_last_where(byte => not digits.has(byte))
+  if is_year(code.bytes[month_at + 1..]) and month_codes.has(code[month_at].upper_ascii()) {
+    code[..month_at]
   } else {
     none
   }
+}
+
+// Reads what follows a name's last _. JUN26 is June, and not the market JU in July.
+fn symbol_in(ending: Str) -> Str? {
+  symbol = try before_month(ending)
+  if not symbol.chars.any(char => unicode.is_letter(char)) { return none }
+  before_year = ending[..symbol.size + 1].lower_ascii()
+  is_month_name =
+    month_names.any(name => before_year.ends_with(name) or before_year.ends_with(name[..3]))
+  if is_month_name { none } else { symbol }
 }
 
 // The 2604 of au2604 isn't one. It's a year and a month, so the u is part of the root.
@@ -54,6 +73,32 @@ NoFiles is Shown {
   }
 }
 
+// Two of a root's names that differ in their symbols.
+pub data MixedMarkets { first: FileName, second: FileName }
+
+MixedMarkets is Shown {
+  fn text(self) -> Text {
+    example = @first.renamed() else @second.renamed() else panic("one of them has a symbol")
+    "{@first.file} and {@second.file} may be different markets; put a _ between each name's symbol"
+      + " and its month, as in {example}"
+  }
+}
+
+// The name that would make its symbol part of its root.
+fn FileName.renamed(self) -> Text? {
+  symbol = try @symbol
+  (root, ending) = @file.cut_last('_')
+  "{root}_{symbol}_{(try ending).trim_prefix(symbol)}"
+}
+
+spec fn is_one_market(names: [FileName], root: Str) -> Bool {
+  every a in names {
+    every b in names {
+      if a.root == root and b.root == root { a.symbol == b.symbol }
+    }
+  }
+}
+
 spec fn is_wanted(name: FileName, root: Str, months: Months?) -> Bool {
   name.root == root
     and if months is some(letters) {
@@ -71,15 +116,20 @@ pub fn choose(names: [FileName], root: Str, months: Months?) -> List<FileName> {
 
   claim succeeds
     == (names.any(name => is_wanted(name, root, months))
-      and (months is none or names.all(name => name.root != root or name.month is not none)))
+      and (months is none or names.all(name => name.root != root or name.month is not none))
+      and is_one_market(names, root))
 
   of_root = names.filter(name => name.root == root)
-  if of_root.is_empty() { fail NoFiles.for_root(root) }
-  letters = months else return of_root
-  if of_root.first_where(name => name.month is none) is some(name) {
+  first = of_root.first() else fail NoFiles.for_root(root)
+  if months is not none and of_root.first_where(name => name.month is none) is some(name) {
     fail NoFiles.without_month(name.file)
   }
 
+  if of_root.first_where(name => name.symbol != first.symbol) is some(second) {
+    fail MixedMarkets { first, second }
+  }
+
+  letters = months else return of_root
   chosen = of_root.filter(name => name.month is some(month) and letters.has(month))
   if chosen.is_empty() { fail NoFiles.in_months(root, letters) }
   chosen

@@ -212,8 +212,12 @@ test "a file's name can't drive the terminal or break the series' columns" with 
 
 test "a file's name can't hide an error" with scenarios {
   with_tool(() => {
+    write_file("data/crude_\u{1b}[8m.csv", "")
+    expect session("roll crude 5\n").stderr == "error: crude_\u{fffd}[8m.csv: it has no rows\n"
     write_file("data/crude_\u{1b}[8mK26.csv", "")
-    expect session("roll crude 5\n").stderr == "error: crude_\u{fffd}[8mK26.csv: it has no rows\n"
+    expect session("roll crude 5\n").stderr
+      == "error: crude_\u{fffd}[8m.csv and crude_\u{fffd}[8mK26.csv may be different markets; put a _"
+        + " between each name's symbol and its month, as in crude_\u{fffd}[8m_K26.csv\n"
   })
 }
 
