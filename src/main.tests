@@ -1,7 +1,9 @@
 // These tests run the real main on a simulated machine.
 import exec { Script }
 import random
-import server/scenarios { CommandResult, HostProcess, read_file, run_command, write_file }
+import server/scenarios {
+  CommandResult, HostProcess, read_file, remove_file, run_command, write_file,
+}
 import ./audit
 import ./drawn_markets { later_words, random_files, random_rule }
 
@@ -94,6 +96,60 @@ test "a few letters lead to a root, and then to a rule" with scenarios {
     expect session(each("crd\n1\n5\n", "CRD\n\n\n", "find\ncrude\n5\n"))
       == CommandResult { stdout: root_question + rule_question + five_day_output }
     expect session("roll crd 5\n1\n") == CommandResult { stdout: root_question + five_day_output }
+  })
+}
+
+fn inexact(typed: Str, nearest: Str) -> Text {
+  "error: no root is named \"{typed}\", and piped commands need the exact name; the nearest is"
+    + " {nearest}\n"
+}
+
+test "a script whose root is missing rolls no other in its place, and goes on" with scenarios {
+  with_tool(() => {
+    for (month, text) in [("H26", march), ("J26", april)] {
+      remove_file("data/crude_{month}.csv")
+      for root in ["crude_brent", "gold"] { write_file("data/{root}_{month}.csv", text) }
+    }
+
+    expect session("roll crude 5\n{each("\n", "")}roll gold 5\n") == CommandResult {
+      exit_code: 1,
+      stdout: """
+        gold, rolled on volume crossover or 5 days before expiry
+        date        from      to        reason  days left  old close  new close    gap
+        2026-02-13  gold_H26  gold_J26  volume          7      71.00      72.75  +1.75
+        Wrote 4 days to continuous/gold-5d.csv
+
+        """,
+      stderr: inexact("crude", "crude_brent"),
+    }
+
+    expect read_file("continuous/crude_brent-5d.csv") is none
+  })
+}
+
+test "a script's inexact roll is a roll that failed, and bare letters still ask" with scenarios {
+  with_tool(() => {
+    expect session("roll crd 7\nroll crude 5\nroll crude 8\nroll crud 6\ncompare\ncrd\n1\n9\n")
+      == CommandResult {
+        exit_code: 1,
+        stdout: five_day_output + """
+          crude, rolled on volume crossover or 8 days before expiry
+          date        from       to         reason    days left  old close  new close    gap
+          2026-02-12  crude_H26  crude_J26  deadline          8      71.25      72.50  +1.25
+          Wrote 4 days to continuous/crude-8d.csv
+          {root_question}{rule_question}crude, rolled on volume crossover or 9 days before expiry
+          date        from       to         reason    days left  old close  new close   gap
+          2026-02-11  crude_H26  crude_J26  deadline          9       70.5       71.5  +1.0
+          Wrote 4 days to continuous/crude-9d.csv
+
+          """,
+        stderr: inexact("crd", "crude")
+          + inexact("crud", "crude")
+          + "error: there are no files for crud\n",
+      }
+
+    expect read_file(history_file)
+      == "roll crd 7\nroll crude 5\nroll crude 8\nroll crud 6\ncompare\nroll crude 9\n"
   })
 }
 
