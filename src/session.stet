@@ -55,6 +55,13 @@ pub fn Session.run(edit self) -> Bool {
 
 // Returns false if the session is over.
 fn Session.obey(edit self, line: Str) -> Bool {
+  // The only roll is the one that this line's command comes to.
+  claim before Session.roll(_, request) {
+    any Session.complete(_, command) returned action {
+      command == commands.parse(line) and action == :roll(request)
+    }
+  }
+
   command = @complete(commands.parse(line)) catch e {
     // The analyst may want to recall it and mend it.
     @history.add(commands.as_request(line)?.line() else line)
@@ -82,6 +89,21 @@ fn Session.obey(edit self, line: Str) -> Bool {
 
 // Asks for whatever the command leaves open.
 fn Session.complete(edit self, command: Command) -> Action {
+  // A piped roll or rerun is of just the root that it names.
+  claim if succeeds and not old @input.is_terminal {
+    match command {
+      :roll(named) => result == :roll(named)
+      :rerun(number, _) =>
+        result is :roll(request) and request.root == (old @history).request(number).root
+      else => true
+    }
+  }
+
+  // It asks nothing, so the next line is still a command.
+  claim if not old @input.is_terminal and command is :roll(_) | :rerun(_, _) {
+    LineInput.read never called and print never called
+  }
+
   match command {
     :find(letters) => {
       root = @pick_root(letters)
