@@ -22,6 +22,7 @@ None.
 11. No rule's series replaces another's.
 12. With `next-day`, a volume roll rests only on volume from days before it.
 13. Adding or removing rows of zeros never changes my calendar or series.
+14. A piped `roll` or `rerun` rolls just the root that it names, or fails.
 
 ## Other rules
 - Without `within` or `confirm`, one day of higher volume is a crossover, however thin the trading.
@@ -77,8 +78,8 @@ None.
   A line whose rule is refused is kept as it was typed.
 - All folders share one history. Sessions that are open together each number their own commands, so
   a later session may give those other numbers.
-- A search ignores case and shows at most nine roots. `roll` and `rerun` search too, if the root
-  isn't exact. In piped commands, the next line is then the answer.
+- A search ignores case and shows at most nine roots. At a terminal, `roll` and `rerun` search too, if
+  the root isn't exact. In piped commands that's a roll that failed, for the history and `compare`.
 - If the pager fails, the text is printed.
 - Spaces around the root in a file's name don't count. A name with a line break gives no root, and
   other control characters are shown as �.

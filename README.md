@@ -38,7 +38,8 @@ Type a few letters of a root, pick one, and choose a rule:
 
 Tables go through your `PAGER`. Commands can also be piped in, as in
 `echo roll crude 5 | tmp/main sample`, and then the exit code is 1 if one failed. It's 2 if the
-program can't start.
+program can't start. A piped `roll` or `rerun` fails unless its root is exact, and the next line is
+still a command. `find` and bare letters do take their answers from the next lines.
 
 ## Rules
 A rule is a number of calendar days before expiry. By itself it takes any day of higher volume for a
@@ -128,6 +129,9 @@ cases, and in no others:
 - A contract has no rows, a date twice or a row after its expiry, or two contracts expire together.
 - No calendar keeps the rule. If one does, it's the only one, and it's the one that's made.
 - An adjusted price would be beyond 10 billion either way.
+
+A piped `roll` or `rerun` rolls just the root that was read from its line or from the history, or
+fails. It takes no further line to settle that root.
 
 For each roll command, once its root and rule are settled:
 - The series that's saved is made with that root and that rule, and the calendar that's shown is that

@@ -95,7 +95,6 @@ test "a few letters lead to a root, and then to a rule" with scenarios {
   with_tool(() => {
     expect session(each("crd\n1\n5\n", "CRD\n\n\n", "find\ncrude\n5\n"))
       == CommandResult { stdout: root_question + rule_question + five_day_output }
-    expect session("roll crd 5\n1\n") == CommandResult { stdout: root_question + five_day_output }
   })
 }
 
@@ -320,7 +319,7 @@ const history_file = "/home/ann/.local/state/rollcal/history"
 
 test "history has each roll in full, and lasts from one session to the next" with scenarios {
   with_tool(() => {
-    _ = session("crd\n1\n5\nroll crude 5\nroll crude soon\nhelp\nroll crd 8 expiry-only\n1\nquit\n")
+    _ = session("crd\n1\n5\nroll crude 5\nroll crude soon\nhelp\ncrd\n1\n8 expiry-only\nquit\n")
     expect session("history\n") == CommandResult {
       stdout: "1  roll crude 5\n2  roll crude soon\n3  roll crude 8 expiry-only\n",
     }
@@ -338,13 +337,6 @@ test "rerun does a roll again, with the same rule or another" with scenarios {
       error: history has no command 99
 
       """
-  })
-}
-
-test "rerun asks for the root of a roll that was left at that question" with scenarios {
-  with_tool(() => {
-    _ = session("roll crd 8\n")
-    expect session("rerun 1 5\n1\n") == CommandResult { stdout: root_question + five_day_output }
   })
 }
 
@@ -483,6 +475,22 @@ test "at a terminal, Up recalls a picked roll in full, to be given another rule"
     expect process.wait_for_exit(5s) == 0
     expect Exec.stdin_of(2) == five_against_eight.bytes
     expect read_file(history_file) == "roll crude 5\nroll crude 8\ncompare\n"
+  })
+}
+
+test "at a terminal, roll and rerun ask for a root that isn't exact" with scenarios {
+  with_tool(() => {
+    Exec.register("sh", quiet_pager())
+    _ = session("roll crd 8\n")
+    process = start_at_terminal()
+    press(process, each("roll crd 5\r", "rerun 1 5\r"), "Which root? [1]")
+    expect process.terminal_output().contains("1  crude  2 contracts")
+    press(process, "1\r", "Wrote 4 days to continuous/crude-5d.csv")
+    expect Exec.stdin_of(0) == five_day_output.cut_text("Wrote").0.bytes
+    expect read_file("continuous/crude-5d.csv") == five_day_series
+    expect read_file(history_file) == "roll crd 8\nroll crude 5\n"
+    process.type_text("quit\r")
+    expect process.wait_for_exit(5s) == 0
   })
 }
 

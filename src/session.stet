@@ -131,9 +131,18 @@ fn Session.ask(edit self, question: Str, default: Str) -> Text {
   }
 }
 
-// Searches and asks only if no root has just this name.
+// Searches and asks only if no root has just this name, and only at a terminal. A script's next
+// line wasn't written as an answer.
 fn Session.settle_root(edit self, name: Str) -> Text {
-  if @folders.roots().has(name) { name } else { @pick_root(name) }
+  roots = @folders.roots()
+  if roots.has(name) { return name }
+  if @input.is_terminal { return @pick_root(name) }
+
+  nearest = search.best_roots(roots.keys(), name).first() else fail commands.no_match(name)
+  fail Refusal {
+    message: "no root is named \"{name}\", and piped commands need the exact name; the nearest is"
+      + " {nearest}",
+  }
 }
 
 fn Session.pick_root(edit self, letters: Str) -> Text {
