@@ -494,6 +494,25 @@ test "at a terminal, roll and rerun ask for a root that isn't exact" with scenar
   })
 }
 
+test "a rerun that's left at its root is kept as a roll, and compare then fails" with scenarios {
+  with_tool(() => {
+    Exec.register("sh", quiet_pager())
+    answer = each("\u{3}", "2\r")
+    process = start_at_terminal()
+    press(process, "roll crd 7\r", "Which root?")
+    press(process, answer, ">")
+    press(process, "roll crude 5\r", "crude-5d.csv")
+    press(process, "roll crude 8\r", "crude-8d.csv")
+    press(process, "rerun 1 6\r", "Which root?")
+    press(process, answer, ">")
+    process.type_text("compare\rquit\r")
+    expect process.wait_for_exit(5s) == 0
+    expect read_file(history_file)
+      == "roll crd 7\nroll crude 5\nroll crude 8\nroll crd 6\ncompare\n"
+    expect process.terminal_output().contains("error: there are no files for crd")
+  })
+}
+
 test "Ctrl-C leaves a question, and a paste can hold several commands" with scenarios {
   with_tool(() => {
     Exec.register("sh", quiet_pager())
