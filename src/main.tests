@@ -348,9 +348,12 @@ test "rerun does just what typing the roll would, whatever its root, rule and an
     (new_rule, rule) = each(("", "8 expiry-only"), ("5", "5"), ("99", "99"))
     answer = each("", "2\n", "crude\n")
 
-    write_file(history_file, "roll {root} 8 expiry-only\n")
-    rerun = session("rerun 1 {new_rule}\n{answer}")
-    expect rerun == session("roll {root} {rule}\n{answer}")
+    [rerun, roll] = ["rerun 1 {new_rule}", "roll {root} {rule}"].map(line => {
+      write_file(history_file, "roll {root} 8 expiry-only\nroll crude 3\nroll crude 4\n")
+      (session("{line}\n{answer}"), read_file(history_file), session("compare\n"))
+    }) else panic("there are two lines")
+
+    expect rerun == roll
   })
 }
 
@@ -510,6 +513,28 @@ test "a rerun that's left at its root is kept as a roll, and compare then fails"
     expect read_file(history_file)
       == "roll crd 7\nroll crude 5\nroll crude 8\nroll crd 6\ncompare\n"
     expect process.terminal_output().contains("error: there are no files for crd")
+  })
+}
+
+test "however its question ends, a roll or a rerun is in the history in full" with scenarios {
+  with_tool(() => {
+    Exec.register("sh", quiet_pager())
+    write_file("data/corn_H26.csv", march)
+    write_file(history_file, "roll cr 8 expiry-only\nxyz\n")
+    (line, rule) = each(("roll cr 05", "5"), ("rerun 1 05", "5"), ("rerun 1", "8 expiry-only"))
+    (answer, root) = each(
+      ("\r", "crude"),
+      ("2\r", "corn"),
+      ("corn\r", "corn"),
+      ("3\r", "cr"),
+      ("\u{3}", "cr"),
+      ("\u{4}", "cr"),
+    )
+    process = start_at_terminal()
+    press(process, "{line}\r", "Which root?")
+    process.type_text("{answer}quit\r")
+    expect process.wait_for_exit(5s) == 0
+    expect read_file(history_file) == "roll cr 8 expiry-only\nxyz\nroll {root} {rule}\n"
   })
 }
 
