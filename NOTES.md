@@ -75,7 +75,8 @@ None.
   new one's, and then their names. A row differs unless both rules roll between them on the same day.
 - The history has a roll in full, however it was reached, and has commands that failed. It leaves out
   `help`, `history`, `quit` and a repeat of the last command. If it can't be saved, there's a warning.
-  A line whose rule is refused is kept as it was typed.
+  A roll or a rerun that's left at its root is kept as a roll of that root. A line whose rule is
+  refused is kept as it was typed, and so is a rerun of a number that isn't a roll.
 - All folders share one history. Sessions that are open together each number their own commands, so
   a later session may give those other numbers.
 - A search ignores case and shows at most nine roots. At a terminal, `roll` and `rerun` search too, if

@@ -4,6 +4,7 @@ import settings
 import system
 import unicode
 import extra/prompt
+import ./calendar { Rule }
 import ./commands { Refusal, Request }
 import ./output
 
@@ -55,6 +56,22 @@ pub fn History.listing(self) -> Text {
 pub fn History.request(self, number: Size) -> Request {
   line = @entries.get(number - 1) else fail Refusal { message: "history has no command {number}" }
   commands.as_request(line) else fail Refusal { message: "command {number} isn't a roll" }
+}
+
+// Returns the roll that `rerun` stands for.
+pub fn History.rerun(self, number: Size, rule: Rule?) -> Request {
+  earlier = @request(number)
+  Request { ..earlier, rule: rule else earlier.rule }
+}
+
+// Returns the roll that a typed line asks for, in full or by its number.
+pub fn History.request_in(self, line: Str) -> Request? {
+  command = commands.parse(line) catch Refusal(_) { return none }
+  match command {
+    :roll(request) => request
+    :rerun(number, rule) => @rerun(number, rule) catch Refusal(_) { none }
+    else => none
+  }
 }
 
 // Returns the roll commands, oldest first.

@@ -337,6 +337,7 @@ test "rerun does a roll again, with the same rule or another" with scenarios {
       error: history has no command 99
 
       """
+    expect read_file(history_file)?.ends_with("\nrerun 2\nrerun 0\nrerun 99\n") == true
   })
 }
 

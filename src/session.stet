@@ -64,7 +64,7 @@ fn Session.obey(edit self, line: Str) -> Bool {
 
   command = @complete(commands.parse(line)) catch e {
     // The analyst may want to recall it and mend it.
-    @history.add(commands.as_request(line)?.line() else line)
+    @history.add(@history.request_in(line)?.line() else line)
     fail e
   }
 
@@ -111,8 +111,8 @@ fn Session.complete(edit self, command: Command) -> Action {
     }
     :roll(request) => :roll(Request { ..request, root: @settle_root(request.root) })
     :rerun(number, rule) => {
-      earlier = @history.request(number)
-      :roll(Request { root: @settle_root(earlier.root), rule: rule else earlier.rule })
+      request = @history.rerun(number, rule)
+      :roll(Request { ..request, root: @settle_root(request.root) })
     }
     :compare(numbers) => :compare(numbers)
     :history => :history
