@@ -69,6 +69,15 @@ echo 'roll crude 5' | expect_exit 1 "$PROGRAM" data
 expect_text err "it isn't UTF-8 text"
 diff expected continuous/crude-5d.csv
 
+# A contract that's kept under a series' name, with a link to it, isn't replaced.
+mkdir -p d/s
+cp data/crude_J26.csv d
+cp original d/s/crude-5d.csv
+ln -s s/crude-5d.csv d/crude_H26.csv
+echo 'roll crude 5' | expect_exit 1 "$PROGRAM" d --out d/s
+expect_text err crude_H26.csv
+diff original d/crude_H26.csv
+
 expect_exit 2 "$PROGRAM" missing
 expect_text err 'no such file or folder'
 
