@@ -16,7 +16,8 @@ None.
 6. My contract files are never changed.
 7. The calendar that I'm shown is that of the series that's written, for the root and rule I chose.
 8. A root is refused only for a reason that's given here or in README.md.
-9. With `months`, my calendar and series are those that a folder holding only those months would give.
+9. With `months`, my calendar and series are those that a folder holding only those months would give,
+   unless rule 6 stops the roll.
 10. A rule without `within`, `confirm`, `months` or `next-day` gives the same calendar and series as
     it did before there was such a word.
 11. No rule's series replaces another's.
@@ -65,7 +66,12 @@ None.
 - Roots that differ only in case are different roots, and the same goes for symbols. A symbol's
   letter can be of any script, and spaces in it count. A name with no `_` has no symbol.
 - The folder of contracts can itself be a link, though a file in it can't be a link to another folder.
-- Series can't be written to the folder of contracts itself.
+- Series can't be written to the folder of contracts itself, even if a link comes to lead there
+  during a session.
+- A roll fails if a contract of any root or month is a link to its series' file. A link that leads out
+  of the folder or to nothing isn't followed. It's taken to lead there if it ends in the series' name,
+  or if a file with an expiry column is in the series' place.
+- If a contract is such a link to the history's file at the start, the history isn't saved.
 - Each root and rule has its own series file. A roll replaces it, and one that fails leaves it alone.
 - `rerun` and `compare` read the files as they are now, and `compare` writes no series.
 - `compare` alone passes over an earlier rule that gives no calendar, also if that's because its

@@ -137,9 +137,9 @@ For each roll command, once its root and rule are settled:
 - The series that's saved is made with that root and that rule, and the calendar that's shown is that
   series' own.
 - The files that are chosen from your folder are all those whose names were read as that root, or with
-  `months`, as that root and one of those months. No other file is opened. The choice fails just if
-  there's no such file, if two of the root's names were read with different symbols or only one with a
-  symbol, or if the rule has `months` and one of the root's names gives no month.
+  `months`, as that root and one of those months. No other file is opened to make the series. The
+  choice fails just if there's no such file, if two of the root's names were read with different symbols
+  or only one with a symbol, or if the rule has `months` and one of those names gives no month.
 - No row of zeros is among a contract's rows.
 - Each contract keeps the name that it was read under. The calendar's heading starts with the root.
   The series' file name has the root and the rule, and no other root or rule gives that name. A disk
@@ -162,12 +162,16 @@ They don't say that the program never crashes, or cover what your pager does. Th
 - Matching roots, the prompt, the history, choosing the rules to rerun or compare, and paging.
 - That the series goes in the `--out` folder, that a refusal leaves the earlier series alone, and that
   a crash leaves no half-written one.
-- That a series doesn't replace a contract. It does in one known case: if the contract's file is a link
-  to the very file that the series is saved as (see REVIEWS.md).
+- That the checks below find a contract that's a link to a series or to the history, in some 240 ways
+  of linking one.
 - That a file's name can't drive your terminal.
 
 ## What's checked as it runs
-- It won't start if series would go in the folder of contracts.
+- At the start and before each series is saved, that series don't go in the folder of contracts.
+- Before each series is saved, that no contract of any root or month is a link to its file. It's proved
+  that no save skips these two checks. The history's file is checked for such links at the start.
+- Those checks can miss a link that's made after them, or a hard link to the history. They also miss a
+  chain of links that leaves the folder or ends in nothing, unless a contract's data is at its end.
 - The limits in package.stet let it change files only in the folders for series and the history.
 
 NOTES.md has the open questions and the smaller rules.

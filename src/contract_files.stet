@@ -147,6 +147,13 @@ data Row {
 
 Row is csv.Csv
 
+// Returns true if the file begins as a contract's does. A series has no column for the expiry.
+pub fn has_header(contents: [u8]) -> Bool {
+  text = contents.utf8_lossy()
+  (header, _) = text.trim_prefix("\u{feff}").trim_start().cut('\n')
+  header.lower_ascii().split(',').any(column => column.trim().trim_chars("\"") == "expiry")
+}
+
 pub data ExpiryChanges { line: Int }
 
 ExpiryChanges is Shown {

@@ -176,3 +176,10 @@ test "a damaged file or an odd name never crashes the reader" (at: u8, new_byte:
   expect not problem(text.utf8_lossy()).is_empty()
   if root("{name}.csv") is some(found) { expect name.trim_start().starts_with(found) }
 }
+
+test "a contract's header is told from a series' or a history's first line" {
+  expect has_header(each(header, "\u{feff}Expiry, Date\r\n", "\n\"date\",\"expiry\"\r\n"))
+  expect not has_header(
+    each("", "date,contract\n2026-01-01,expiry\n", "roll crude 5 expiry-only\n")
+  )
+}

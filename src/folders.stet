@@ -4,6 +4,7 @@ import ./commands { Refusal }
 import ./contract_files
 import ./contracts { Contract, Market }
 import ./delivery { Months }
+import ./links
 import ./study { Study }
 
 pub data Folders { data: Path, out: Path }
@@ -52,19 +53,32 @@ pub fn Folders.read_market(self, root: Str, months: Months?) -> Market {
 
 fn file_in(folder: Path, name: Str) -> Path { "{folder}/{name}" }
 
+pub fn Folders.check_apart(self) {
+  if io.is_same_file(@data, @out) {
+    fail Refusal { message: "series can't be written among the contracts; choose another --out" }
+  }
+}
+
 // Returns the path that it wrote.
 pub fn Folders.save_series(self, rolled: Study) -> Path {
-  claim never uses files except [io.make_folders, io.save]
+  claim never uses files except [files.read, io.make_folders, io.save]
   claim before io.save(target, contents, _) {
     target == file_in(@out, rolled.file_name()) and contents == rolled.series_csv().bytes
+  }
+
+  // Links can change during a session, so each save has its own checks.
+  claim before io.save(target, _, _) {
+    Folders.check_apart(self) returned _ and links.spare_contracts(@data, target) returned _
   }
 
   claim if succeeds {
     result == file_in(@out, rolled.file_name()) and io.save returned _
   }
 
-  io.make_folders(@out)
   path = file_in(@out, rolled.file_name())
+  @check_apart()
+  links.spare_contracts(@data, path)
+  io.make_folders(@out)
   io.save(path, rolled.series_csv())
   path
 }

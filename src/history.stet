@@ -6,27 +6,29 @@ import unicode
 import extra/prompt
 import ./calendar { Rule }
 import ./commands { Refusal, Request }
+import ./links
 import ./output
 
 // `file` is none if the history can't be kept, which never stops the analyst's work.
 pub type History { pub readonly entries: List<Text> = [], file: Path? = none }
 
-pub fn History.load() -> History {
+pub fn History.load(contracts: Path) -> History {
   claim never uses files except [files.read, io.make_private_folders]
 
-  read_saved() catch e {
+  read_saved(contracts) catch e {
     warn_unsaved("{e}")
     History {}
   }
 }
 
-fn read_saved() -> History {
+fn read_saved(contracts: Path) -> History {
   folder = settings.path("XDG_STATE_HOME/rollcal")
     else settings.path("LOCALAPPDATA/rollcal")
     else settings.path("HOME/.local/state/rollcal")
     else fail settings.invalid("HOME", "it isn't set")
   io.make_private_folders(folder)
   file: Path = "{folder}/history"
+  links.spare_contracts(contracts, file)
   saved = io.read(file) catch io.Error { reason: :missing, .. } { [] }
 
   // Every entry is read, so that a command keeps its number from one session to the next.

@@ -36,10 +36,7 @@ Options is cli.Cli { folder as "FOLDER", out as "-o --out FOLDER" }
 fn open_folders(options: Options) -> Folders {
   out: Path = if options.out is some(named) { named.path() } else { "continuous" }
   opened = Folders { data: options.folder.path(), out }
-  if io.is_same_file(opened.data, opened.out) {
-    fail Refusal { message: "series can't be written among the contracts; choose another --out" }
-  }
-
+  opened.check_apart()
   for file in opened.misnamed_files() {
     output.warn("{file} is ignored, since it isn't named like crude_H26.csv or CLH26.csv")
   }

@@ -24,7 +24,7 @@ data Canceled {}
 type Action = roll(Request) | compare(numbers: (Size, Size)?) | history | help | quit
 
 pub fn Session.new(take folders: Folders) -> Session {
-  Session { folders, history: History.load(), input: LineInput() }
+  Session { history: History.load(folders.data), folders, input: LineInput() }
 }
 
 // Runs until `quit` or the end of the input. Returns false if a script's command failed. At a

@@ -76,6 +76,8 @@ for name, out, place, route, stored in itertools.product(
         assert (process.returncode, shown) == (1, "") and f"error: {name}" in errors, case
     else:
         assert process.returncode == 0 and "crude_H26" in Path(series).read_text(), case
+        if route in ("relative", "absolute"):
+            assert errors == "", case
 
 # A link in the folder is followed, so it can go to another file of the series' name. A loop stops
 # nothing, and a hard link keeps its data when the series takes its other name.
@@ -87,7 +89,8 @@ Path("out/crude-5d.csv").write_text(old_series)
 os.link("out/crude-5d.csv", "d/gold_K26.csv")
 before = contracts()
 process = start("out")
-assert process.communicate("roll crude 5\n")[1] == "" and process.returncode == 0
+errors = process.communicate("roll crude 5\n")[1]
+assert process.returncode == 0 and "crude_H26" in Path("out/crude-5d.csv").read_text(), errors
 assert contracts() == before
 
 # The folder for series becomes the folder of contracts during a session. This name reads as a
