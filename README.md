@@ -124,8 +124,8 @@ For any contracts and any rule, whenever a calendar and a series are made:
 - The days that are counted as left out are just those, after the series' first, that some contract
   has and the series doesn't.
 
-Reading and saving files can fail, as NOTES.md describes. Apart from that, a root is refused in these
-cases, and in no others:
+Choosing a root's files can fail, as described below, and so can reading and saving them, as NOTES.md
+describes. Apart from that, a root is refused in these cases, and in no others:
 - A contract has no rows, a date twice or a row after its expiry, or two contracts expire together.
 - No calendar keeps the rule. If one does, it's the only one, and it's the one that's made.
 - An adjusted price would be beyond 10 billion either way.
@@ -162,16 +162,16 @@ They don't say that the program never crashes, or cover what your pager does. Th
 - Matching roots, the prompt, the history, choosing the rules to rerun or compare, and paging.
 - That the series goes in the `--out` folder, that a refusal leaves the earlier series alone, and that
   a crash leaves no half-written one.
-- That the checks below find a contract that's a link to a series or to the history, in some 240 ways
-  of linking one.
+- That the checks below find a contract that's a link to a series or to the history, and let other
+  links be. The built program is tried on 240 ways of linking one.
 - That a file's name can't drive your terminal.
 
 ## What's checked as it runs
 - At the start and before each series is saved, that series don't go in the folder of contracts.
 - Before each series is saved, that no contract of any root or month is a link to its file. It's proved
   that no save skips these two checks. The history's file is checked for such links at the start.
-- Those checks can miss a link that's made after them, or a hard link to the history. They also miss a
-  chain of links that leaves the folder or ends in nothing, unless a contract's data is at its end.
+- Those checks can miss a link that's made after them, or a hard link to the history. They can also
+  miss a chain of links that leaves the folder or ends in nothing, unless a contract is at its end.
 - The limits in package.stet let it change files only in the folders for series and the history.
 
 NOTES.md has the open questions and the smaller rules.
