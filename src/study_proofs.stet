@@ -118,6 +118,8 @@ proof fn names_are_apart(a: [u8], x: Rule, b: [u8], y: Rule) {
   prove x.is_next_day == y.is_next_day and name_to_months(a, x) == name_to_months(b, y)
   months_read_back(a, x)
   months_read_back(b, y)
+
+  // Then the months come off, which leaves the confirmation.
   prove x.months == y.months and name_to_confirm(a, x) == name_to_confirm(b, y)
   confirm_reads_back(a, x)
   confirm_reads_back(b, y)
