@@ -1,11 +1,9 @@
 // These tests run the real main on a simulated machine.
-import exec { Script }
 import random
-import server/scenarios {
-  CommandResult, HostProcess, read_file, remove_file, run_command, write_file,
-}
+import server/scenarios { CommandResult, read_file, remove_file, run_command, write_file }
 import ./audit
 import ./drawn_markets { later_words, random_files, random_rule }
+import ./machine { history_file, press, quiet_pager, session, start_at_terminal, with_files }
 
 const march = """
   date,open,high,low,close,volume,expiry
@@ -23,18 +21,7 @@ const april = """
   2026-02-16,72,73,70,71,950,2026-03-20
   """
 
-// Runs a test's commands on a machine that has a folder of contracts.
-fn with_tool(scene: fn()) {
-  scenarios.run(
-    main,
-    autostart: false,
-    settings: ["HOME=/home/ann"],
-    files: [("data/crude_H26.csv", march), ("data/crude_J26.csv", april)],
-    scene,
-  )
-}
-
-fn session(lines: Str) -> CommandResult { run_command("data", input: lines) }
+const sample: List<(Text, Text)> = [("crude_H26", march), ("crude_J26", april)]
 
 const five_day_output = """
   crude, rolled on volume crossover or 5 days before expiry
@@ -54,7 +41,7 @@ const five_day_series = """
   """
 
 test "roll prints the calendar and writes the series" with scenarios {
-  with_tool(() => {
+  with_files(sample, () => {
     expect session("roll crude 5\n") == CommandResult { stdout: five_day_output }
     expect read_file("continuous/crude-5d.csv") == five_day_series
     expect read_file("data/crude_H26.csv") == march
@@ -64,7 +51,7 @@ test "roll prints the calendar and writes the series" with scenarios {
 }
 
 test "on drawn markets, the printed calendar explains the series beside it" with scenarios {
-  with_tool(() => {
+  with_files(sample, () => {
     var rng = random.new(3), roll_count = 0
     for number in 0..150 {
       (files, rule) = (random_files(edit rng), random_rule(edit rng))
@@ -92,7 +79,7 @@ const root_question = "1  crude  2 contracts\nWhich root? [1]\n"
 const rule_question = "How many days before expiry? Add expiry-only to ignore volume. [5]\n"
 
 test "a few letters lead to a root, and then to a rule" with scenarios {
-  with_tool(() => {
+  with_files(sample, () => {
     expect session(each("crd\n1\n5\n", "CRD\n\n\n", "find\ncrude\n5\n"))
       == CommandResult { stdout: root_question + rule_question + five_day_output }
   })
@@ -104,7 +91,7 @@ fn inexact(typed: Str, nearest: Str) -> Text {
 }
 
 test "a script whose root is missing rolls no other in its place, and goes on" with scenarios {
-  with_tool(() => {
+  with_files(sample, () => {
     for (month, text) in [("H26", march), ("J26", april)] {
       remove_file("data/crude_{month}.csv")
       for root in ["crude_brent", "gold"] { write_file("data/{root}_{month}.csv", text) }
@@ -127,7 +114,7 @@ test "a script whose root is missing rolls no other in its place, and goes on" w
 }
 
 test "a script's inexact roll is a roll that failed, and bare letters still ask" with scenarios {
-  with_tool(() => {
+  with_files(sample, () => {
     expect session("roll crd 7\nroll crude 5\nroll crude 8\nroll crud 6\ncompare\ncrd\n1\n9\n")
       == CommandResult {
         exit_code: 1,
@@ -153,7 +140,7 @@ test "a script's inexact roll is a roll that failed, and bare letters still ask"
 }
 
 test "the best match is first, and another can be picked" with scenarios {
-  with_tool(() => {
+  with_files(sample, () => {
     write_file("data/brent_crude_H26.csv", march)
     write_file("data/corn_H26.csv", march)
     shown = session("crd\n2\n3 expiry-only\n").stdout
@@ -163,7 +150,7 @@ test "the best match is first, and another can be picked" with scenarios {
 }
 
 test "without a good answer, nothing is written" with scenarios {
-  with_tool(() => {
+  with_files(sample, () => {
     expect session("xyz\n").stderr == "error: no root matches \"xyz\"; find lists them all\n"
     expect session("crd\n2\n").stderr == "error: \"2\" isn't in the list\n"
     expect session("crd\n1\n").stderr == "error: the input ended before an answer\n"
@@ -174,7 +161,7 @@ test "without a good answer, nothing is written" with scenarios {
 }
 
 test "a command that fails doesn't end the session, but quit does" with scenarios {
-  with_tool(() => {
+  with_files(sample, () => {
     expect session("roll crude 99\n\nroll crude 5\nquit\nhelp\n") == CommandResult {
       exit_code: 1,
       stdout: five_day_output,
@@ -186,7 +173,7 @@ test "a command that fails doesn't end the session, but quit does" with scenario
 }
 
 test "a bad file is named, and spoils only its own root" with scenarios {
-  with_tool(() => {
+  with_files(sample, () => {
     write_file("data/corn_H26.csv", march.replace("900", "-1"))
     write_file("data/notes.csv", "")
     expect session("roll corn 5\nroll crude 5\n") == CommandResult {
@@ -202,7 +189,7 @@ test "a bad file is named, and spoils only its own root" with scenarios {
 }
 
 test "a refusal says why, and leaves the earlier series alone" with scenarios {
-  with_tool(() => {
+  with_files(sample, () => {
     (text, reason): (Text, Text) = each(
       (april.replace("03-20", "02-20"), "crude_H26 and crude_J26 both expire on 2026-02-20"),
       (
@@ -224,7 +211,7 @@ test "a refusal says why, and leaves the earlier series alone" with scenarios {
 }
 
 test "a roll takes all of its root's files, and no others" with scenarios {
-  with_tool(() => {
+  with_files(sample, () => {
     for name in ["crude_oil_H26.csv", "Crude_K26.csv", "cru_H26.csv", "crude_K26.csv.bak"] {
       write_file("data/{name}", "not a contract")
     }
@@ -240,7 +227,7 @@ test "a roll takes all of its root's files, and no others" with scenarios {
 }
 
 test "silver and gold, named by year and month, aren't joined in one series" with scenarios {
-  with_tool(() => {
+  with_files(sample, () => {
     write_file("data/ag2602.csv", march)
     write_file("data/au2604.csv", april)
     expect session("roll a 5\n") == CommandResult {
@@ -256,7 +243,7 @@ test "silver and gold, named by year and month, aren't joined in one series" wit
 }
 
 test "a file's name can't drive the terminal or break the series' columns" with scenarios {
-  with_tool(() => {
+  with_files(sample, () => {
     write_file("data/a\u{1b}[2J,b_H26.csv", march)
     shown = session("ab\n1\n5\n").stdout
     expect shown.contains("a\u{fffd}[2J,b, rolled") and not shown.has('\u{1b}')
@@ -266,7 +253,7 @@ test "a file's name can't drive the terminal or break the series' columns" with 
 }
 
 test "a file's name can't hide an error" with scenarios {
-  with_tool(() => {
+  with_files(sample, () => {
     write_file("data/crude_\u{1b}[8m.csv", "")
     expect session("roll crude 5\n").stderr == "error: crude_\u{fffd}[8m.csv: it has no rows\n"
     write_file("data/crude_\u{1b}[8mK26.csv", "")
@@ -277,7 +264,7 @@ test "a file's name can't hide an error" with scenarios {
 }
 
 test "a file whose name would add a line to the calendar is ignored" with scenarios {
-  with_tool(() => {
+  with_files(sample, () => {
     write_file("data/crude_\nG26.csv", march.replace("02-20", "02-16").replace("02-11", "02-15"))
     expect session("roll crude 5\n") == CommandResult {
       stdout: five_day_output,
@@ -289,7 +276,7 @@ test "a file whose name would add a line to the calendar is ignored" with scenar
 
 test "whatever a file is called, all that's shown is plain text in the program's own lines"
     with scenarios {
-  with_tool(() => {
+  with_files(sample, () => {
     odd = each("\u{1b}[8m", "\u{1b}]0;", "\n", "\r", "\r\n", "\t", "\u{8}", "\u{9b}", "\u{202e}")
     name = each("a{odd}!", "a{odd}!_K26", "crude_{odd}!")
     text = each(april, april.replace("03-20", "04-20"), march.replace("02-20", "02-16"), "")
@@ -303,7 +290,7 @@ test "whatever a file is called, all that's shown is plain text in the program's
 }
 
 test "it doesn't start without contracts, or if it would write among them" with scenarios {
-  with_tool(() => {
+  with_files(sample, () => {
     expect run_command("nowhere")
       == CommandResult { exit_code: 2, stderr: "rollcal: \"nowhere\": no such file or folder\n" }
     expect run_command(".")
@@ -315,10 +302,8 @@ test "it doesn't start without contracts, or if it would write among them" with 
   })
 }
 
-const history_file = "/home/ann/.local/state/rollcal/history"
-
 test "history has each roll in full, and lasts from one session to the next" with scenarios {
-  with_tool(() => {
+  with_files(sample, () => {
     _ = session("crd\n1\n5\nroll crude 5\nroll crude soon\nhelp\ncrd\n1\n8 expiry-only\nquit\n")
     expect session("history\n") == CommandResult {
       stdout: "1  roll crude 5\n2  roll crude soon\n3  roll crude 8 expiry-only\n",
@@ -327,7 +312,7 @@ test "history has each roll in full, and lasts from one session to the next" wit
 }
 
 test "rerun does a roll again, with the same rule or another" with scenarios {
-  with_tool(() => {
+  with_files(sample, () => {
     write_file(history_file, "roll crude 8 expiry-only\nxyz\n")
     expect session("rerun 1 5\n") == CommandResult { stdout: five_day_output }
     expect session("rerun 1\n").stdout.ends_with("continuous/crude-8d-expiry-only.csv\n")
@@ -343,7 +328,7 @@ test "rerun does a roll again, with the same rule or another" with scenarios {
 
 test "rerun does just what typing the roll would, whatever its root, rule and answer"
     with scenarios {
-  with_tool(() => {
+  with_files(sample, () => {
     write_file("data/corn_H26.csv", march)
     root = each("crude", "crd", "CRUDE", "cr", "xyz")
     (new_rule, rule) = each(("", "8 expiry-only"), ("5", "5"), ("99", "99"))
@@ -368,7 +353,7 @@ const five_against_eight = """
   """
 
 test "compare takes the last two rules that worked, or two numbers" with scenarios {
-  with_tool(() => {
+  with_files(sample, () => {
     write_file("data/corn_H26.csv", march)
     _ = session("roll crude 5\nroll crude 99\nroll crude 8\nroll corn 3\nrerun 3\n")
     expect session(each("compare\n", "compare 1 3\n"))
@@ -378,7 +363,7 @@ test "compare takes the last two rules that worked, or two numbers" with scenari
 }
 
 test "rerun and compare read the files as they are now, and only rerun writes" with scenarios {
-  with_tool(() => {
+  with_files(sample, () => {
     Exec.register("sh", quiet_pager())
     process = start_at_terminal()
     press(process, "roll crude 5\r", "crude-5d.csv")
@@ -397,7 +382,7 @@ test "rerun and compare read the files as they are now, and only rerun writes" w
 
 test "compare takes the latest of several other rules, past lines that aren't rolls"
     with scenarios {
-  with_tool(() => {
+  with_files(sample, () => {
     write_file(history_file, "roll crude 3\nroll crude 5\nroll crude soon\nroll crude 8\nxyz\n")
     expect session("compare\n") == CommandResult { stdout: five_against_eight }
     expect read_file("continuous/crude-8d.csv") is none
@@ -405,7 +390,7 @@ test "compare takes the latest of several other rules, past lines that aren't ro
 }
 
 test "the same days without volume are another rule to compare" with scenarios {
-  with_tool(() => {
+  with_files(sample, () => {
     write_file(history_file, "roll crude 8\nroll crude 4\nroll crude 4 expiry-only\n")
     expect session("compare\n").stdout == """
       A: crude, rolled on volume crossover or 4 days before expiry
@@ -419,7 +404,7 @@ test "the same days without volume are another rule to compare" with scenarios {
 }
 
 test "compare doesn't pass over a latest roll that can't be done" with scenarios {
-  with_tool(() => {
+  with_files(sample, () => {
     write_file(history_file, "roll crude 5\nroll crude 8\nroll crude 99\n")
     expect session("compare\n").stderr
       == "error: no contract has a row that many days before its expiry\n"
@@ -429,14 +414,14 @@ test "compare doesn't pass over a latest roll that can't be done" with scenarios
 }
 
 test "compare needs two rules" with scenarios {
-  with_tool(() => {
+  with_files(sample, () => {
     expect session("compare\nroll crude 5\ncompare\n").stderr
       == "error: there's no roll to compare yet\nerror: roll crude with another rule first\n"
   })
 }
 
 test "a history that can't be saved is kept for the session" with scenarios {
-  with_tool(() => {
+  with_files(sample, () => {
     write_file("/home/ann/.local", "a file in the place of a folder")
     result = session("roll crude 5\nhistory\n")
     expect result.exit_code == 0 and result.stdout == five_day_output + "1  roll crude 5\n"
@@ -445,7 +430,7 @@ test "a history that can't be saved is kept for the session" with scenarios {
 }
 
 test "two sessions at once lose neither a series nor a command" with scenarios {
-  with_tool(() => {
+  with_files(sample, () => {
     first = scenarios.start_command("data", piped_input: "roll crude 5\nroll crude 6\n")
     second = scenarios.start_command("data", piped_input: "roll crude 7\nroll crude 5\n")
     expect first.wait_for_exit(1m) == 0 and second.wait_for_exit(1m) == 0
@@ -455,20 +440,8 @@ test "two sessions at once lose neither a series nor a command" with scenarios {
   })
 }
 
-// A pager that reads what it's given, and shows nothing.
-fn quiet_pager() -> Script { Script { steps: [:read_to_end] } }
-
-fn start_at_terminal() -> HostProcess { scenarios.start_command("data", has_terminal: true) }
-
-// Types the keys, and waits for the text to be shown after that.
-fn press(process: HostProcess, keys: Str, expected: Str) {
-  before = process.terminal_output().size
-  process.type_text(keys)
-  expect scenarios.becomes_true(5s, () => process.terminal_output()[before..].contains(expected))
-}
-
 test "at a terminal, Up recalls a picked roll in full, to be given another rule" with scenarios {
-  with_tool(() => {
+  with_files(sample, () => {
     Exec.register("sh", quiet_pager())
     process = start_at_terminal()
     press(process, "crd\r", "Which root?")
@@ -483,7 +456,7 @@ test "at a terminal, Up recalls a picked roll in full, to be given another rule"
 }
 
 test "at a terminal, roll and rerun ask for a root that isn't exact" with scenarios {
-  with_tool(() => {
+  with_files(sample, () => {
     Exec.register("sh", quiet_pager())
     _ = session("roll crd 8\n")
     process = start_at_terminal()
@@ -499,7 +472,7 @@ test "at a terminal, roll and rerun ask for a root that isn't exact" with scenar
 }
 
 test "a rerun that's left at its root is kept as a roll, and compare then fails" with scenarios {
-  with_tool(() => {
+  with_files(sample, () => {
     Exec.register("sh", quiet_pager())
     answer = each("\u{3}", "2\r")
     process = start_at_terminal()
@@ -518,7 +491,7 @@ test "a rerun that's left at its root is kept as a roll, and compare then fails"
 }
 
 test "however its question ends, a roll or a rerun is in the history in full" with scenarios {
-  with_tool(() => {
+  with_files(sample, () => {
     Exec.register("sh", quiet_pager())
     write_file("data/corn_H26.csv", march)
     write_file(history_file, "roll cr 8 expiry-only\nxyz\n")
@@ -540,7 +513,7 @@ test "however its question ends, a roll or a rerun is in the history in full" wi
 }
 
 test "Ctrl-C leaves a question, and a paste can hold several commands" with scenarios {
-  with_tool(() => {
+  with_files(sample, () => {
     Exec.register("sh", quiet_pager())
     process = start_at_terminal()
     press(process, "crd\r", "Which root?")
@@ -555,7 +528,7 @@ test "Ctrl-C leaves a question, and a paste can hold several commands" with scen
 }
 
 test "SIGTERM ends a session that's waiting for an answer" with scenarios {
-  with_tool(() => {
+  with_files(sample, () => {
     process = start_at_terminal()
     press(process, "crd\r", "Which root?")
     scenarios.wait(100ms)
@@ -565,7 +538,10 @@ test "SIGTERM ends a session that's waiting for an answer" with scenarios {
 }
 
 test "whatever fails, a series is whole or missing" with scenarios {
-  with_tool(() => scenarios.check_all_or_nothing("data", input: "roll crude 5\n", ignored_files: [
-    history_file,
-  ]))
+  with_files(
+    sample,
+    () => scenarios.check_all_or_nothing("data", input: "roll crude 5\n", ignored_files: [
+      history_file,
+    ]),
+  )
 }

@@ -1,6 +1,6 @@
 // Tries next-day through the real main, on a simulated machine.
 import server/scenarios { CommandResult, read_file }
-import ./rule_words { session, with_files }
+import ./machine { session, with_files }
 
 // April leads from the 10th on.
 const steady_march = """

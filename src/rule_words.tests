@@ -2,16 +2,7 @@
 import random
 import server/scenarios { CommandResult, read_file, run_command, write_file }
 import ./drawn_markets { only_months, random_files, random_months }
-import ./main
-
-pub fn with_files(files: List<(Text, Text)>, scene: fn()) {
-  scenarios.run(main.main, autostart: false, settings: ["HOME=/home/ann"], () => {
-    for (name, text) in files { write_file("data/{name}.csv", text) }
-    scene()
-  })
-}
-
-pub fn session(lines: Str) -> CommandResult { run_command("data", input: lines) }
+import ./machine { session, with_files }
 
 // April trades one stray lot in November.
 const early_march = """

@@ -1,6 +1,6 @@
 // Tries roots whose names may be of several markets, through the real main.
 import server/scenarios { CommandResult, read_file }
-import ./rule_words { session, with_files }
+import ./machine { session, with_files }
 import ./samples { sample_april, sample_march }
 
 const gas = """

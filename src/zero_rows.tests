@@ -2,7 +2,7 @@
 import random
 import server/scenarios { CommandResult, read_file, run_command, write_file }
 import ./drawn_markets { File, later_words, random_files, random_rule }
-import ./rule_words { session, with_files }
+import ./machine { history_file, session, with_files }
 import ./samples { day, sample_april, sample_march }
 
 test "no roll is made at a row of zeros" with scenarios {
@@ -118,7 +118,7 @@ test "rows of zeros change no calendar, series, comparison or refusal" with scen
       input = "roll c 2\nroll c {rule.days}{words}\ncompare\n"
       series = "c-{rule.days}d{words.replace(" ", "-").replace("=", "")}.csv"
       [plain, padded] = ["plain", "padded"].map(folder => {
-        write_file("/home/ann/.local/state/rollcal/history", "")
+        write_file(history_file, "")
         result = run_command("{folder}{number} --out {folder}{number}/out", input: input)
         shown = CommandResult { ..result, stdout: result.stdout.replace(folder, "") }
         (shown, read_file("{folder}{number}/out/{series}"))
