@@ -2,6 +2,7 @@
 import exec { Script }
 import server/scenarios { CommandResult, HostProcess, run_command, write_file }
 import ./main
+import ./samples { sample_april, sample_march }
 
 pub const history_file = "/home/ann/.local/state/rollcal/history"
 
@@ -11,6 +12,11 @@ pub fn with_files(files: List<(Text, Text)>, scene: fn()) {
     for (name, text) in files { write_file("data/{name}.csv", text) }
     scene()
   })
+}
+
+// The same, with the two contracts of crude that are in sample/.
+pub fn with_sample(scene: fn()) {
+  with_files([("crude_H26", sample_march), ("crude_J26", sample_april)], scene)
 }
 
 // Pipes the lines to the program.

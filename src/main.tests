@@ -3,25 +3,8 @@ import random
 import server/scenarios { CommandResult, read_file, remove_file, run_command, write_file }
 import ./audit
 import ./drawn_markets { later_words, random_files, random_rule }
-import ./machine { history_file, press, quiet_pager, session, start_at_terminal, with_files }
-
-const march = """
-  date,open,high,low,close,volume,expiry
-  2026-02-11,70,71,69,70.5,900,2026-02-20
-  2026-02-12,70.5,72,70,71.25,800,2026-02-20
-  2026-02-13,71,72,70,71,400,2026-02-20
-  2026-02-16,71,71,69,69.5,200,2026-02-20
-  """
-
-const april = """
-  date,open,high,low,close,volume,expiry
-  2026-02-11,71,72,70,71.5,300,2026-03-20
-  2026-02-12,71.5,73,71,72.5,600,2026-03-20
-  2026-02-13,72,73,71,72.75,700,2026-03-20
-  2026-02-16,72,73,70,71,950,2026-03-20
-  """
-
-const sample: List<(Text, Text)> = [("crude_H26", march), ("crude_J26", april)]
+import ./machine { history_file, press, quiet_pager, session, start_at_terminal, with_sample }
+import ./samples { sample_april, sample_march }
 
 const five_day_output = """
   crude, rolled on volume crossover or 5 days before expiry
@@ -36,22 +19,22 @@ const five_day_series = """
   2026-02-11,71.75,72.75,70.75,72.25,900,crude_H26,1.75
   2026-02-12,72.25,73.75,71.75,73,800,crude_H26,1.75
   2026-02-13,72.75,73.75,71.75,72.75,400,crude_H26,1.75
-  2026-02-16,72,73,70,71,950,crude_J26,0
+  2026-02-17,72,73,70,71,950,crude_J26,0
 
   """
 
 test "roll prints the calendar and writes the series" with scenarios {
-  with_files(sample, () => {
+  with_sample(() => {
     expect session("roll crude 5\n") == CommandResult { stdout: five_day_output }
     expect read_file("continuous/crude-5d.csv") == five_day_series
-    expect read_file("data/crude_H26.csv") == march
+    expect read_file("data/crude_H26.csv") == sample_march
     expect run_command("data --out a/b", input: "roll crude 5").exit_code == 0
     expect read_file("a/b/crude-5d.csv") == five_day_series
   })
 }
 
 test "on drawn markets, the printed calendar explains the series beside it" with scenarios {
-  with_files(sample, () => {
+  with_sample(() => {
     var rng = random.new(3), roll_count = 0
     for number in 0..150 {
       (files, rule) = (random_files(edit rng), random_rule(edit rng))
@@ -79,7 +62,7 @@ const root_question = "1  crude  2 contracts\nWhich root? [1]\n"
 const rule_question = "How many days before expiry? Add expiry-only to ignore volume. [5]\n"
 
 test "a few letters lead to a root, and then to a rule" with scenarios {
-  with_files(sample, () => {
+  with_sample(() => {
     expect session(each("crd\n1\n5\n", "CRD\n\n\n", "find\ncrude\n5\n"))
       == CommandResult { stdout: root_question + rule_question + five_day_output }
   })
@@ -91,8 +74,8 @@ fn inexact(typed: Str, nearest: Str) -> Text {
 }
 
 test "a script whose root is missing rolls no other in its place, and goes on" with scenarios {
-  with_files(sample, () => {
-    for (month, text) in [("H26", march), ("J26", april)] {
+  with_sample(() => {
+    for (month, text) in [("H26", sample_march), ("J26", sample_april)] {
       remove_file("data/crude_{month}.csv")
       for root in ["crude_brent", "gold"] { write_file("data/{root}_{month}.csv", text) }
     }
@@ -114,7 +97,7 @@ test "a script whose root is missing rolls no other in its place, and goes on" w
 }
 
 test "a script's inexact roll is a roll that failed, and bare letters still ask" with scenarios {
-  with_files(sample, () => {
+  with_sample(() => {
     expect session("roll crd 7\nroll crude 5\nroll crude 8\nroll crud 6\ncompare\ncrd\n1\n9\n")
       == CommandResult {
         exit_code: 1,
@@ -140,9 +123,9 @@ test "a script's inexact roll is a roll that failed, and bare letters still ask"
 }
 
 test "the best match is first, and another can be picked" with scenarios {
-  with_files(sample, () => {
-    write_file("data/brent_crude_H26.csv", march)
-    write_file("data/corn_H26.csv", march)
+  with_sample(() => {
+    write_file("data/brent_crude_H26.csv", sample_march)
+    write_file("data/corn_H26.csv", sample_march)
     shown = session("crd\n2\n3 expiry-only\n").stdout
     expect shown.starts_with("1  crude        2 contracts\n2  brent_crude  1 contract\nWhich")
     expect shown.ends_with("Wrote 4 days to continuous/brent_crude-3d-expiry-only.csv\n")
@@ -150,7 +133,7 @@ test "the best match is first, and another can be picked" with scenarios {
 }
 
 test "without a good answer, nothing is written" with scenarios {
-  with_files(sample, () => {
+  with_sample(() => {
     expect session("xyz\n").stderr == "error: no root matches \"xyz\"; find lists them all\n"
     expect session("crd\n2\n").stderr == "error: \"2\" isn't in the list\n"
     expect session("crd\n1\n").stderr == "error: the input ended before an answer\n"
@@ -161,7 +144,7 @@ test "without a good answer, nothing is written" with scenarios {
 }
 
 test "a command that fails doesn't end the session, but quit does" with scenarios {
-  with_files(sample, () => {
+  with_sample(() => {
     expect session("roll crude 99\n\nroll crude 5\nquit\nhelp\n") == CommandResult {
       exit_code: 1,
       stdout: five_day_output,
@@ -173,8 +156,8 @@ test "a command that fails doesn't end the session, but quit does" with scenario
 }
 
 test "a bad file is named, and spoils only its own root" with scenarios {
-  with_files(sample, () => {
-    write_file("data/corn_H26.csv", march.replace("900", "-1"))
+  with_sample(() => {
+    write_file("data/corn_H26.csv", sample_march.replace("900", "-1"))
     write_file("data/notes.csv", "")
     expect session("roll corn 5\nroll crude 5\n") == CommandResult {
       exit_code: 1,
@@ -189,19 +172,22 @@ test "a bad file is named, and spoils only its own root" with scenarios {
 }
 
 test "a refusal says why, and leaves the earlier series alone" with scenarios {
-  with_files(sample, () => {
+  with_sample(() => {
     (text, reason): (Text, Text) = each(
-      (april.replace("03-20", "02-20"), "crude_H26 and crude_J26 both expire on 2026-02-20"),
+      (sample_april.replace("03-20", "02-20"), "crude_H26 and crude_J26 both expire on 2026-02-20"),
       (
-        april.replace("03-20", "02-13"),
-        "crude_J26.csv: it has a row for 2026-02-16, which is after its expiry",
+        sample_april.replace("03-20", "02-13"),
+        "crude_J26.csv: it has a row for 2026-02-17, which is after its expiry",
       ),
       (
-        april.replace("2026-02-1", "2026-03-1"),
+        sample_april.replace("2026-02-1", "2026-03-1"),
         "can't roll from crude_H26 to crude_J26: no day from when crude_H26 is first held to its"
           + " deadline is in both files",
       ),
-      (april.replace("72.75", "10000000000"), "an adjusted price would be beyond 10,000,000,000"),
+      (
+        sample_april.replace("72.75", "10000000000"),
+        "an adjusted price would be beyond 10,000,000,000",
+      ),
     )
     _ = session("roll crude 5\n")
     write_file("data/crude_J26.csv", text)
@@ -211,15 +197,15 @@ test "a refusal says why, and leaves the earlier series alone" with scenarios {
 }
 
 test "a roll takes all of its root's files, and no others" with scenarios {
-  with_files(sample, () => {
+  with_sample(() => {
     for name in ["crude_oil_H26.csv", "Crude_K26.csv", "cru_H26.csv", "crude_K26.csv.bak"] {
       write_file("data/{name}", "not a contract")
     }
 
     expect session("roll crude 5\n") == CommandResult { stdout: five_day_output }
 
-    write_file("data/CLH26.csv", march)
-    write_file("data/CL_april.CSV", april)
+    write_file("data/CLH26.csv", sample_march)
+    write_file("data/CL_april.CSV", sample_april)
     expect session("roll CL 5\n").exit_code == 0
     expect read_file("continuous/CL-5d.csv")
       == five_day_series.replace("crude_H26", "CLH26").replace("crude_J26", "CL_april")
@@ -227,9 +213,9 @@ test "a roll takes all of its root's files, and no others" with scenarios {
 }
 
 test "silver and gold, named by year and month, aren't joined in one series" with scenarios {
-  with_files(sample, () => {
-    write_file("data/ag2602.csv", march)
-    write_file("data/au2604.csv", april)
+  with_sample(() => {
+    write_file("data/ag2602.csv", sample_march)
+    write_file("data/au2604.csv", sample_april)
     expect session("roll a 5\n") == CommandResult {
       exit_code: 1,
       stderr: """
@@ -243,8 +229,8 @@ test "silver and gold, named by year and month, aren't joined in one series" wit
 }
 
 test "a file's name can't drive the terminal or break the series' columns" with scenarios {
-  with_files(sample, () => {
-    write_file("data/a\u{1b}[2J,b_H26.csv", march)
+  with_sample(() => {
+    write_file("data/a\u{1b}[2J,b_H26.csv", sample_march)
     shown = session("ab\n1\n5\n").stdout
     expect shown.contains("a\u{fffd}[2J,b, rolled") and not shown.has('\u{1b}')
     series = read_file("continuous/a\u{1b}[2J,b-5d.csv") else panic("there's a series")
@@ -253,7 +239,7 @@ test "a file's name can't drive the terminal or break the series' columns" with 
 }
 
 test "a file's name can't hide an error" with scenarios {
-  with_files(sample, () => {
+  with_sample(() => {
     write_file("data/crude_\u{1b}[8m.csv", "")
     expect session("roll crude 5\n").stderr == "error: crude_\u{fffd}[8m.csv: it has no rows\n"
     write_file("data/crude_\u{1b}[8mK26.csv", "")
@@ -264,8 +250,11 @@ test "a file's name can't hide an error" with scenarios {
 }
 
 test "a file whose name would add a line to the calendar is ignored" with scenarios {
-  with_files(sample, () => {
-    write_file("data/crude_\nG26.csv", march.replace("02-20", "02-16").replace("02-11", "02-15"))
+  with_sample(() => {
+    write_file(
+      "data/crude_\nG26.csv",
+      sample_march.replace("02-20", "02-17").replace("02-11", "02-15"),
+    )
     expect session("roll crude 5\n") == CommandResult {
       stdout: five_day_output,
       stderr: "warning: crude_\u{fffd}G26.csv is ignored, since it isn't named like crude_H26.csv"
@@ -276,10 +265,15 @@ test "a file whose name would add a line to the calendar is ignored" with scenar
 
 test "whatever a file is called, all that's shown is plain text in the program's own lines"
     with scenarios {
-  with_files(sample, () => {
+  with_sample(() => {
     odd = each("\u{1b}[8m", "\u{1b}]0;", "\n", "\r", "\r\n", "\t", "\u{8}", "\u{9b}", "\u{202e}")
     name = each("a{odd}!", "a{odd}!_K26", "crude_{odd}!")
-    text = each(april, april.replace("03-20", "04-20"), march.replace("02-20", "02-16"), "")
+    text = each(
+      sample_april,
+      sample_april.replace("03-20", "04-20"),
+      sample_march.replace("02-20", "02-17"),
+      "",
+    )
     write_file("data/{name}.csv", text)
     result = session("a\n1\n7\nroll crude 7\nroll crude 6\ncompare\nhistory\n")
     for line in (result.stdout + result.stderr).split('\n') {
@@ -290,7 +284,7 @@ test "whatever a file is called, all that's shown is plain text in the program's
 }
 
 test "it doesn't start without contracts, or if it would write among them" with scenarios {
-  with_files(sample, () => {
+  with_sample(() => {
     expect run_command("nowhere")
       == CommandResult { exit_code: 2, stderr: "rollcal: \"nowhere\": no such file or folder\n" }
     expect run_command(".")
@@ -303,7 +297,7 @@ test "it doesn't start without contracts, or if it would write among them" with 
 }
 
 test "history has each roll in full, and lasts from one session to the next" with scenarios {
-  with_files(sample, () => {
+  with_sample(() => {
     _ = session("crd\n1\n5\nroll crude 5\nroll crude soon\nhelp\ncrd\n1\n8 expiry-only\nquit\n")
     expect session("history\n") == CommandResult {
       stdout: "1  roll crude 5\n2  roll crude soon\n3  roll crude 8 expiry-only\n",
@@ -312,7 +306,7 @@ test "history has each roll in full, and lasts from one session to the next" wit
 }
 
 test "rerun does a roll again, with the same rule or another" with scenarios {
-  with_files(sample, () => {
+  with_sample(() => {
     write_file(history_file, "roll crude 8 expiry-only\nxyz\n")
     expect session("rerun 1 5\n") == CommandResult { stdout: five_day_output }
     expect session("rerun 1\n").stdout.ends_with("continuous/crude-8d-expiry-only.csv\n")
@@ -328,8 +322,8 @@ test "rerun does a roll again, with the same rule or another" with scenarios {
 
 test "rerun does just what typing the roll would, whatever its root, rule and answer"
     with scenarios {
-  with_files(sample, () => {
-    write_file("data/corn_H26.csv", march)
+  with_sample(() => {
+    write_file("data/corn_H26.csv", sample_march)
     root = each("crude", "crd", "CRUDE", "cr", "xyz")
     (new_rule, rule) = each(("", "8 expiry-only"), ("5", "5"), ("99", "99"))
     answer = each("", "2\n", "crude\n")
@@ -353,8 +347,8 @@ const five_against_eight = """
   """
 
 test "compare takes the last two rules that worked, or two numbers" with scenarios {
-  with_files(sample, () => {
-    write_file("data/corn_H26.csv", march)
+  with_sample(() => {
+    write_file("data/corn_H26.csv", sample_march)
     _ = session("roll crude 5\nroll crude 99\nroll crude 8\nroll corn 3\nrerun 3\n")
     expect session(each("compare\n", "compare 1 3\n"))
       == CommandResult { stdout: five_against_eight }
@@ -363,12 +357,12 @@ test "compare takes the last two rules that worked, or two numbers" with scenari
 }
 
 test "rerun and compare read the files as they are now, and only rerun writes" with scenarios {
-  with_files(sample, () => {
+  with_sample(() => {
     Exec.register("sh", quiet_pager())
     process = start_at_terminal()
     press(process, "roll crude 5\r", "crude-5d.csv")
     press(process, "roll crude 8\r", "crude-8d.csv")
-    write_file("data/crude_J26.csv", april.replace("72.75", "73.75"))
+    write_file("data/crude_J26.csv", sample_april.replace("72.75", "73.75"))
     press(process, "compare\rhelp\r", "show this")
     expect Exec.stdin_of(2) == five_against_eight.replace("+1.75", "+2.75").bytes
     expect read_file("continuous/crude-5d.csv") == five_day_series
@@ -382,7 +376,7 @@ test "rerun and compare read the files as they are now, and only rerun writes" w
 
 test "compare takes the latest of several other rules, past lines that aren't rolls"
     with scenarios {
-  with_files(sample, () => {
+  with_sample(() => {
     write_file(history_file, "roll crude 3\nroll crude 5\nroll crude soon\nroll crude 8\nxyz\n")
     expect session("compare\n") == CommandResult { stdout: five_against_eight }
     expect read_file("continuous/crude-8d.csv") is none
@@ -390,13 +384,13 @@ test "compare takes the latest of several other rules, past lines that aren't ro
 }
 
 test "the same days without volume are another rule to compare" with scenarios {
-  with_files(sample, () => {
-    write_file(history_file, "roll crude 8\nroll crude 4\nroll crude 4 expiry-only\n")
+  with_sample(() => {
+    write_file(history_file, "roll crude 8\nroll crude 3\nroll crude 3 expiry-only\n")
     expect session("compare\n").stdout == """
-      A: crude, rolled on volume crossover or 4 days before expiry
-      B: crude, rolled 4 days before expiry, ignoring volume
+      A: crude, rolled on volume crossover or 3 days before expiry
+      B: crude, rolled 3 days before expiry, ignoring volume
       from       to         date A      reason    gap  date B      reason      gap  B - A
-      crude_H26  crude_J26  2026-02-13  volume  +1.75  2026-02-16  deadline  +1.50    +3d
+      crude_H26  crude_J26  2026-02-13  volume  +1.75  2026-02-17  deadline  +1.50    +4d
       They differ on 1 of 1 roll.
 
       """
@@ -404,7 +398,7 @@ test "the same days without volume are another rule to compare" with scenarios {
 }
 
 test "compare doesn't pass over a latest roll that can't be done" with scenarios {
-  with_files(sample, () => {
+  with_sample(() => {
     write_file(history_file, "roll crude 5\nroll crude 8\nroll crude 99\n")
     expect session("compare\n").stderr
       == "error: no contract has a row that many days before its expiry\n"
@@ -414,14 +408,14 @@ test "compare doesn't pass over a latest roll that can't be done" with scenarios
 }
 
 test "compare needs two rules" with scenarios {
-  with_files(sample, () => {
+  with_sample(() => {
     expect session("compare\nroll crude 5\ncompare\n").stderr
       == "error: there's no roll to compare yet\nerror: roll crude with another rule first\n"
   })
 }
 
 test "a history that can't be saved is kept for the session" with scenarios {
-  with_files(sample, () => {
+  with_sample(() => {
     write_file("/home/ann/.local", "a file in the place of a folder")
     result = session("roll crude 5\nhistory\n")
     expect result.exit_code == 0 and result.stdout == five_day_output + "1  roll crude 5\n"
@@ -430,7 +424,7 @@ test "a history that can't be saved is kept for the session" with scenarios {
 }
 
 test "two sessions at once lose neither a series nor a command" with scenarios {
-  with_files(sample, () => {
+  with_sample(() => {
     first = scenarios.start_command("data", piped_input: "roll crude 5\nroll crude 6\n")
     second = scenarios.start_command("data", piped_input: "roll crude 7\nroll crude 5\n")
     expect first.wait_for_exit(1m) == 0 and second.wait_for_exit(1m) == 0
@@ -441,7 +435,7 @@ test "two sessions at once lose neither a series nor a command" with scenarios {
 }
 
 test "at a terminal, Up recalls a picked roll in full, to be given another rule" with scenarios {
-  with_files(sample, () => {
+  with_sample(() => {
     Exec.register("sh", quiet_pager())
     process = start_at_terminal()
     press(process, "crd\r", "Which root?")
@@ -456,7 +450,7 @@ test "at a terminal, Up recalls a picked roll in full, to be given another rule"
 }
 
 test "at a terminal, roll and rerun ask for a root that isn't exact" with scenarios {
-  with_files(sample, () => {
+  with_sample(() => {
     Exec.register("sh", quiet_pager())
     _ = session("roll crd 8\n")
     process = start_at_terminal()
@@ -472,7 +466,7 @@ test "at a terminal, roll and rerun ask for a root that isn't exact" with scenar
 }
 
 test "a rerun that's left at its root is kept as a roll, and compare then fails" with scenarios {
-  with_files(sample, () => {
+  with_sample(() => {
     Exec.register("sh", quiet_pager())
     answer = each("\u{3}", "2\r")
     process = start_at_terminal()
@@ -491,9 +485,9 @@ test "a rerun that's left at its root is kept as a roll, and compare then fails"
 }
 
 test "however its question ends, a roll or a rerun is in the history in full" with scenarios {
-  with_files(sample, () => {
+  with_sample(() => {
     Exec.register("sh", quiet_pager())
-    write_file("data/corn_H26.csv", march)
+    write_file("data/corn_H26.csv", sample_march)
     write_file(history_file, "roll cr 8 expiry-only\nxyz\n")
     (line, rule) = each(("roll cr 05", "5"), ("rerun 1 05", "5"), ("rerun 1", "8 expiry-only"))
     (answer, root) = each(
@@ -513,7 +507,7 @@ test "however its question ends, a roll or a rerun is in the history in full" wi
 }
 
 test "Ctrl-C leaves a question, and a paste can hold several commands" with scenarios {
-  with_files(sample, () => {
+  with_sample(() => {
     Exec.register("sh", quiet_pager())
     process = start_at_terminal()
     press(process, "crd\r", "Which root?")
@@ -528,7 +522,7 @@ test "Ctrl-C leaves a question, and a paste can hold several commands" with scen
 }
 
 test "SIGTERM ends a session that's waiting for an answer" with scenarios {
-  with_files(sample, () => {
+  with_sample(() => {
     process = start_at_terminal()
     press(process, "crd\r", "Which root?")
     scenarios.wait(100ms)
@@ -538,10 +532,7 @@ test "SIGTERM ends a session that's waiting for an answer" with scenarios {
 }
 
 test "whatever fails, a series is whole or missing" with scenarios {
-  with_files(
-    sample,
-    () => scenarios.check_all_or_nothing("data", input: "roll crude 5\n", ignored_files: [
-      history_file,
-    ]),
-  )
+  with_sample(() => {
+    scenarios.check_all_or_nothing("data", input: "roll crude 5\n", ignored_files: [history_file])
+  })
 }

@@ -3,6 +3,7 @@ import random
 import server/scenarios { CommandResult, read_file, run_command, write_file }
 import ./drawn_markets { only_months, random_files, random_months }
 import ./machine { session, with_files }
+import ./samples { sample_march }
 
 // April trades one stray lot in November.
 const early_march = """
@@ -185,14 +186,6 @@ test "months skips the dead ones, and compare shows each pair of contracts" with
   })
 }
 
-const quarter_march = """
-  date,open,high,low,close,volume,expiry
-  2026-02-11,70.50,71.50,69.50,70.50,900,2026-02-20
-  2026-02-12,71.25,72.25,70.25,71.25,800,2026-02-20
-  2026-02-13,71.00,72.00,70.00,71.00,400,2026-02-20
-  2026-02-17,69.50,70.50,68.50,69.50,200,2026-02-20
-  """
-
 const quarter_june = """
   date,open,high,low,close,volume,expiry
   2026-02-11,72.00,73.00,71.00,72.00,850,2026-05-19
@@ -202,7 +195,7 @@ const quarter_june = """
   """
 
 const broken_april: List<(Text, Text)> = [
-  ("crude_2026h", quarter_march),
+  ("crude_2026h", sample_march),
   ("crude_J26", "date,open,high,low,close,volume,expiry\n"),
   ("crude_M26", quarter_june),
 ]
