@@ -84,6 +84,18 @@ pub fn later_words(rule: Rule) -> List<Text> {
   words
 }
 
+// The whole rule, as the analyst types it.
+pub fn typed_rule(rule: Rule) -> Text {
+  start = if rule.uses_volume { "{rule.days}" } else { "{rule.days} expiry-only" }
+  ([start] + later_words(rule)).join(" ")
+}
+
+// What the series of a drawn market has to be called.
+pub fn series_file(rule: Rule) -> Text {
+  words = typed_rule(rule).trim_prefix("{rule.days}")
+  "c-{rule.days}d{words.replace(" ", "-").replace("=", "")}.csv"
+}
+
 // The fewest decimal places that show the price exactly.
 pub fn places_needed(price: Int) -> Int {
   var places = 0

@@ -2,7 +2,7 @@
 import random
 import server/scenarios { CommandResult, read_file, run_command, write_file }
 import ./audit
-import ./drawn_markets { later_words, random_files, random_rule }
+import ./drawn_markets { random_files, random_rule, series_file, typed_rule }
 import ./machine { history_file, session, with_sample }
 import ./samples { five_day_output, five_day_series, sample_april, sample_march }
 
@@ -22,11 +22,8 @@ test "on drawn markets, the printed calendar explains the series beside it" with
     for number in 0..150 {
       (files, rule) = (random_files(edit rng), random_rule(edit rng))
       for file in files { write_file("drawn{number}/{file.name}.csv", file.text()) }
-      typed = (if rule.uses_volume { "" } else { " expiry-only" })
-        + later_words(rule).map(word => " {word}").join("")
-      suffix = typed.replace(" ", "-").replace("=", "")
-      result = run_command("drawn{number} --out out{number}", input: "roll c {rule.days}{typed}")
-      written = read_file("out{number}/c-{rule.days}d{suffix}.csv")
+      result = run_command("drawn{number} --out out{number}", input: "roll c {typed_rule(rule)}")
+      written = read_file("out{number}/{series_file(rule)}")
       expect (result.exit_code == 0) == (written is not none)
       if written is some(series) {
         roll_count += audit.check_roll(files, rule.days, result.stdout, series)

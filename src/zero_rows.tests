@@ -1,7 +1,7 @@
 // Tries rows of zeros through the real main, on a simulated machine.
 import random
 import server/scenarios { CommandResult, read_file, run_command, write_file }
-import ./drawn_markets { File, later_words, random_files, random_rule }
+import ./drawn_markets { File, random_files, random_rule, series_file, typed_rule }
 import ./machine { history_file, session, with_files }
 import ./samples { day, sample_april, sample_march }
 
@@ -113,15 +113,12 @@ test "rows of zeros change no calendar, series, comparison or refusal" with scen
       }
 
       rule = random_rule(edit rng)
-      words = (if rule.uses_volume { "" } else { " expiry-only" })
-        + later_words(rule).map(word => " {word}").join("")
-      input = "roll c 2\nroll c {rule.days}{words}\ncompare\n"
-      series = "c-{rule.days}d{words.replace(" ", "-").replace("=", "")}.csv"
+      input = "roll c 2\nroll c {typed_rule(rule)}\ncompare\n"
       [plain, padded] = ["plain", "padded"].map(folder => {
         write_file(history_file, "")
         result = run_command("{folder}{number} --out {folder}{number}/out", input: input)
         shown = CommandResult { ..result, stdout: result.stdout.replace(folder, "") }
-        (shown, read_file("{folder}{number}/out/{series}"))
+        (shown, read_file("{folder}{number}/out/{series_file(rule)}"))
       }) else panic("there are two folders")
 
       expect padded == plain
