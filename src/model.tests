@@ -270,22 +270,35 @@ fn with_other_volumes_after(take files: List<File>, last: Int, edit rng: random.
   files
 }
 
+// Expects the same rolls up to the day `last`, whatever the volumes after the day `known` are.
+// Returns those of them that are by volume.
+fn unmoved_volume_rolls(
+  files: List<File>,
+  rule: Rule,
+  last: Int,
+  known: Int,
+  edit rng: random.Rng,
+) -> List<calendar.Roll> {
+  changed = with_other_volumes_after(files, known, edit rng)
+
+  // A later roll can leave either market with no calendar.
+  (before, after) = (
+    rolls_until(files, rule, last),
+    rolls_until(changed, rule, last),
+  ) catch calendar.NoCalendar(_) {
+    return []
+  }
+
+  expect before == after
+  before.filter(roll => roll.reason is :volume)
+}
+
 test "no roll depends on a later day's volume" {
   var rng = random.new(4), confirmed = 0
   for _ in 0..3000 {
     (files, rule, last) = (random_files(edit rng), random_rule(edit rng), 1 + rng.below(15))
-    changed = with_other_volumes_after(files, last, edit rng)
-
-    // A later roll can leave either market with no calendar.
-    (before, after) = (
-      rolls_until(files, rule, last),
-      rolls_until(changed, rule, last),
-    ) catch calendar.NoCalendar(_) {
-      continue
-    }
-
-    expect before == after
-    if rule.confirm > 1 { confirmed += before.count(roll => roll.reason is :volume) }
+    rolls = unmoved_volume_rolls(files, rule, last, last, edit rng)
+    if rule.confirm > 1 { confirmed += rolls.size }
   }
 
   expect confirmed > 30
@@ -296,18 +309,8 @@ test "with next-day, no roll or reason depends on its own day's volume either" {
   for _ in 0..2000 {
     (files, last) = (random_files(edit rng), 2 + rng.below(7))
     rule = Rule { ..random_rule(edit rng), uses_volume: true, is_next_day: true }
-    changed = with_other_volumes_after(files, last - 1, edit rng)
-
-    // A later roll can leave either market with no calendar.
-    (before, after) = (
-      rolls_until(files, rule, last),
-      rolls_until(changed, rule, last),
-    ) catch calendar.NoCalendar(_) {
-      continue
-    }
-
-    expect before == after
-    on_that_day += before.count(roll => roll.reason is :volume and roll.date == day(last))
+    rolls = unmoved_volume_rolls(files, rule, last, last - 1, edit rng)
+    on_that_day += rolls.count(roll => roll.date == day(last))
   }
 
   expect on_that_day > 30
