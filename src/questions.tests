@@ -1,5 +1,5 @@
 // Tries picking a root and a rule from a pipe, through the real main.
-import server/scenarios { CommandResult, read_file, remove_file, write_file }
+import server/scenarios { CommandResult, read_file, remove_file, run_command, write_file }
 import ./machine { history_file, session, with_sample }
 import ./samples { five_day_output, sample_april, sample_march }
 
@@ -10,6 +10,24 @@ test "a few letters lead to a root, and then to a rule" with scenarios {
   with_sample(() => {
     expect session(each("crd\n1\n5\n", "CRD\n\n\n", "find\ncrude\n5\n"))
       == CommandResult { stdout: root_question + rule_question + five_day_output }
+  })
+}
+
+const lone_gold = """
+  date,open,high,low,close,volume,expiry
+  2026-02-11,2920.25,2921.5,2919.5,2920.5,600,2026-04-28
+  """
+
+test "find alone lists every root, and one can be picked by its name" with scenarios {
+  with_sample(() => {
+    write_file("data/gold_J26.csv", lone_gold)
+    write_file("data/readme.csv", "notes\n")
+    expect run_command("data --out series", input: "find\ncrude\n\n") == CommandResult {
+      stdout: "1  crude  2 contracts\n2  gold   1 contract\nWhich root? [1]\n"
+        + rule_question
+        + five_day_output.replace("continuous/", "series/"),
+      stderr: "warning: readme.csv is ignored, since it isn't named like crude_H26.csv or CLH26.csv\n",
+    }
   })
 }
 

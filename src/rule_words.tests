@@ -2,8 +2,8 @@
 import random
 import server/scenarios { CommandResult, read_file, run_command, write_file }
 import ./drawn_markets { only_months, random_files, random_months }
-import ./machine { session, with_files }
-import ./samples { sample_march }
+import ./machine { session, with_files, with_sample }
+import ./samples { sample_april, sample_march }
 
 // April trades one stray lot in November.
 const early_march = """
@@ -290,6 +290,25 @@ test "a word that's set apart from its value, or before the days, is pointed out
       exit_code: 1,
       stderr: "error: no root matches \"{root}\"; a rule's words follow its days, with no space"
         + " around =, as in roll crude 5 confirm=2\n",
+    }
+  })
+}
+
+test "expiry-only before the days gets the plain advice, and a root can end in a number"
+    with scenarios {
+  with_sample(() => {
+    write_file("data/sp 500_H26.csv", sample_march)
+    write_file("data/sp 500_J26.csv", sample_april)
+    expect session("roll crude expiry-only 5\nroll sp 500 3 expiry-only\n") == CommandResult {
+      exit_code: 1,
+      stdout: """
+        sp 500, rolled 3 days before expiry, ignoring volume
+        date        from        to          reason    days left  old close  new close   gap
+        2026-02-17  sp 500_H26  sp 500_J26  deadline          3       69.5       71.0  +1.5
+        Wrote 4 days to continuous/sp 500-3d-expiry-only.csv
+
+        """,
+      stderr: "error: no root matches \"crude expiry-only\"; find lists them all\n",
     }
   })
 }
