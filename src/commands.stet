@@ -1,6 +1,7 @@
 // The commands that the analyst types.
 import ./calendar { Rule, RunLength }
 import ./delivery { Months, month_codes }
+import ./refusal { Refusal }
 
 pub data Request { root: Text, rule: Rule }
 
@@ -12,13 +13,6 @@ pub type Command =
   | compare(numbers: (Size, Size)?)
   | help
   | quit
-
-// A command that can't be done, with the reason in the analyst's words.
-pub data Refusal { message: Text }
-
-Refusal is Shown {
-  fn text(self) -> Text { @message }
-}
 
 pub const help_text = """
   LETTERS          show the roots that match, then pick one and a rule

@@ -1,10 +1,10 @@
 // The analyst's folder of contract files, and the folder that series are written to.
 import io
-import ./commands { Refusal }
 import ./contract_files
 import ./contracts { Contract, Market }
 import ./delivery { Months }
 import ./links
+import ./refusal { Refusal }
 import ./study { Study }
 
 pub data Folders { data: Path, out: Path }

@@ -5,9 +5,10 @@ import system
 import unicode
 import extra/prompt
 import ./calendar { Rule }
-import ./commands { Refusal, Request }
+import ./commands { Request }
 import ./links
 import ./output
+import ./refusal { Refusal }
 
 // `file` is none if the history can't be kept, which never stops the analyst's work.
 pub type History { pub readonly entries: List<Text> = [], file: Path? = none }

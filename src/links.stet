@@ -3,8 +3,8 @@ import file_details
 import file_trees
 import io
 import system
-import ./commands { Refusal }
 import ./contract_files
+import ./refusal { Refusal }
 
 // Fails if writing `path` would, or might, change a contract of any root or month in `folder`.
 pub fn spare_contracts(folder: Path, path: Path) {

@@ -6,10 +6,10 @@ import cli
 import io
 import system
 import user
-import ./commands { Refusal }
 import ./folders { Folders }
 import ./history
 import ./output
+import ./refusal { Refusal }
 import ./session { Session }
 
 // It changes no file but a series and the history, and only a roll saves a series. What the user's

@@ -1,7 +1,7 @@
 // Reads commands and carries them out.
 import unicode
 import ./calendar { Rule }
-import ./commands { Command, Refusal, Request }
+import ./commands { Command, Request }
 import ./comparison { Side }
 import ./contracts { Market }
 import ./delivery { Months }
@@ -9,6 +9,7 @@ import ./folders { Folders }
 import ./history { History }
 import ./line_input { LineInput }
 import ./output { page, print, print_error }
+import ./refusal { Refusal }
 import ./search
 import ./study { Study }
 
