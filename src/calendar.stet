@@ -8,6 +8,7 @@ import ./delivery { Months }
 pub type RunLength = Size where it >= 1
 
 // Roll `days` calendar days before expiry, or on a volume crossover if that's used and comes first.
+// rule_words.stet has the words that set the other fields.
 pub data Rule {
   days: Size,
   uses_volume: Bool,
@@ -15,16 +16,6 @@ pub data Rule {
   confirm: RunLength = 1,  // The next contract's volume has to be higher on this many days running.
   months: Months? = none,  // Only these months' files are read, so a market has no others.
   is_next_day: Bool = false,  // A volume roll waits for the next day that both contracts have.
-}
-
-// The words that narrow the rule, as the history and headings spell them.
-pub fn Rule.words(self) -> List<Text> {
-  var words = List<Text>()
-  if @window is some(window) { words.push("within={window}") }
-  if @confirm > 1 { words.push("confirm={@confirm}") }
-  if @months is some(months) { words.push("months={months}") }
-  if @is_next_day { words.push("next-day") }
-  words
 }
 
 pub type Reason = volume | deadline

@@ -1,3 +1,5 @@
+import ./calendar { RunLength }
+
 fn request(root: Str, days: Size, uses_volume: Bool = true) -> Request {
   Request { root, rule: Rule { days, uses_volume } }
 }
@@ -86,8 +88,12 @@ test "a word can't be repeated, unknown or at odds with another" {
   expect spelled(each("5 within=9 expiry-only", "5 expiry-only within=9"))
     == "within is about volume, which expiry-only ignores; drop one of them"
   word = each("soon", "Within=9", "expiry-only=1", "=9")
-  expect spelled("5 {word}") == "\"{word}\" isn't part of a rule; {rule_form}"
+  expect spelled("5 {word}")
+    == "\"{word}\" isn't part of a rule; the days can be followed by"
+      + " expiry-only, within=W, confirm=K, months=GJMQZ or next-day"
 }
+
+test "the help has a line for each word" { expect help_text.contains("\n{each(Word.all).form()} ") }
 
 test "a request in the history reads back the same" (
   root: Text,

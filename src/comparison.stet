@@ -3,6 +3,7 @@ import time { Date }
 import unicode
 import ./calendar { Roll, Rule }
 import ./contracts { Market }
+import ./rule_words { describe }
 import ./study
 
 // A rule, and the contracts that it chooses among.
@@ -39,8 +40,8 @@ pub fn compare(root: Str, side_a: Side, side_b: Side) -> Text {
     rows.push(names + cells(a, places) + cells(b, places) + [shift])
   }
 
-  heading = "A: {root}, rolled {study.describe(side_a.rule)}\n"
-    + "B: {root}, rolled {study.describe(side_b.rule)}\n"
+  heading =
+    "A: {root}, rolled {describe(side_a.rule)}\n" + "B: {root}, rolled {describe(side_b.rule)}\n"
   if rows.size == 1 { return "{heading}Neither has any rolls.\n" }
   grid =
     unicode.format_table(rows, [:left, :left, :left, :left, :right, :left, :left, :right, :right])

@@ -10,6 +10,7 @@ import ./history { History }
 import ./line_input { LineInput }
 import ./output { page, print, print_error }
 import ./refusal { Refusal }
+import ./rule_words
 import ./search
 import ./study { Study }
 
@@ -166,7 +167,7 @@ fn Session.pick_root(edit self, letters: Str) -> Text {
 
 fn Session.choose_rule(edit self) -> Rule {
   question = "How many days before expiry? Add expiry-only to ignore volume."
-  commands.parse_rule(@ask(question, usual_rule))
+  rule_words.parse_rule(@ask(question, usual_rule))
 }
 
 fn Session.roll(self, request: Request) {

@@ -6,6 +6,7 @@ import time
 import unicode
 import ./calendar { Calendar, Roll, Rule }
 import ./contracts { Amount, Market }
+import ./rule_words { describe }
 import ./series { Leg }
 
 pub type Study {
@@ -114,18 +115,6 @@ pub fn Study.series_csv(self) -> Text {
   }
 
   writer.take_text()
-}
-
-pub fn describe(rule: Rule) -> Text {
-  deadline = "{rule.days.with_noun("day", "days")} before expiry"
-  timing = if rule.uses_volume {
-    "on volume crossover or {deadline}"
-  } else {
-    "{deadline}, ignoring volume"
-  }
-
-  words = rule.words()
-  if words.is_empty() { timing } else { "{timing} ({words.join(" ")})" }
 }
 
 pub fn Study.calendar_text(self) -> Text {
