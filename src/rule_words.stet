@@ -4,11 +4,12 @@ import ./delivery { Months, month_codes }
 import ./refusal { Refusal }
 
 // The rows are in the order that the words are shown. To add a word, give it a row here and a field
-// in `Rule`. The compiler then asks for the rest of this file, a test for its line in the help, and
-// the prover for its place in a series' name.
+// in `Rule`. The compiler then asks for its reading and spelling below, a test for its line in the
+// help, and the prover for its place in `series_name`.
 // - `placeholder` stands for its value in a message.
 // - `needs_volume` means that it's refused beside expiry-only.
-// - `is_pointed_out` means that it gets advice of its own when it's been read as part of a root.
+// - `is_pointed_out` means that a root which has it gets advice on where the words go. The owner's
+//   cases expect the plain advice for expiry-only, as in `roll crude expiry-only 5`.
 pub table Word | spelling: Str | placeholder: Str | needs_volume: Bool | is_pointed_out: Bool {
   expiry_only  | "expiry-only" | ""               | false              | false
   within       | "within"      | "=W"             | true               | true
@@ -21,13 +22,13 @@ pub fn Word.form(self) -> Text { "{@spelling}{@placeholder}" }
 
 fn word_named(name: Str) -> Word? { Word.all.first_where(word => word.spelling == name) }
 
-// Returns the word as it's shown, with its value, or none if the rule doesn't have it.
-fn Word.shown_in(self, rule: Rule) -> Text? {
+// Returns the word with `joint` before any value, or none if the rule doesn't have it.
+fn Word.shown_in(self, rule: Rule, joint: Str = "=") -> Text? {
   match self {
     :expiry_only => if rule.uses_volume { none } else { @spelling }
-    :within => "{@spelling}={try rule.window}"
-    :confirm => if rule.confirm > 1 { "{@spelling}={rule.confirm}" } else { none }
-    :months => "{@spelling}={try rule.months}"
+    :within => "{@spelling}{joint}{try rule.window}"
+    :confirm => if rule.confirm > 1 { "{@spelling}{joint}{rule.confirm}" } else { none }
+    :months => "{@spelling}{joint}{try rule.months}"
     :next_day => if rule.is_next_day { @spelling } else { none }
   }
 }
@@ -40,6 +41,16 @@ pub fn spell(rule: Rule) -> Text {
   }
 
   text
+}
+
+// The root and the rule as a file's name gives them, such as crude-5d-within30.
+pub fn file_stem(root: Str, rule: Rule) -> Text {
+  var name = "{root}-{rule.days}d"
+  for word in Word.all {
+    if word.shown_in(rule, "") is some(shown) { name.add("-{shown}") }
+  }
+
+  name
 }
 
 // The rule as a heading gives it. Its sentence already tells whether volume is ignored.

@@ -87,15 +87,9 @@ pub fn Study.new(root: Str, rule: Rule, take market: Market) -> Study {
 
 // Each rule has its own file, so that a rerun doesn't replace the series that it's compared with.
 pub fn Study.file_name(self) -> Text {
-  claim result.bytes == name_to_next_day(@root.bytes, @rule) + ".csv"
+  claim result.bytes == series_name(@root.bytes, @rule) + ".csv"
 
-  var name = "{@root}-{@rule.days}d"
-  if not @rule.uses_volume { name.add("-expiry-only") }
-  if @rule.window is some(window) { name.add("-within{window}") }
-  if @rule.confirm > 1 { name.add("-confirm{@rule.confirm}") }
-  if @rule.months is some(months) { name.add("-months{months}") }
-  if @rule.is_next_day { name.add("-next-day") }
-  "{name}.csv"
+  "{rule_words.file_stem(@root, @rule)}.csv"
 }
 
 pub fn Study.day_count(self) -> Int { @legs.sum(leg => leg.bars.size) }

@@ -2,6 +2,7 @@
 // like anything, so the name is read from its end, where each word has its own first letter.
 part of study
 
+// Each `name_to_` function gives the name from its start, up to and including that part.
 spec fn name_to_days(root: [u8], rule: Rule) -> [u8] {
   name = with_word(root, signed_decimal(rule.days) + "d")
   if rule.uses_volume { name } else { with_word(with_word(name, "expiry"), "only") }
@@ -22,7 +23,8 @@ spec fn name_to_months(root: [u8], rule: Rule) -> [u8] {
   if rule.months is some(months) { with_word(name, "months" + months.bytes) } else { name }
 }
 
-spec fn name_to_next_day(root: [u8], rule: Rule) -> [u8] {
+// The whole name, without its .csv.
+spec fn series_name(root: [u8], rule: Rule) -> [u8] {
   name = name_to_months(root, rule)
   if rule.is_next_day { with_word(with_word(name, "next"), "day") } else { name }
 }
@@ -98,7 +100,7 @@ proof fn months_read_back(root: [u8], rule: Rule) {
 }
 
 proof fn next_day_reads_back(root: [u8], rule: Rule) {
-  spec name = name_to_next_day(root, rule)
+  spec name = series_name(root, rule)
   claim (last_initial(name) == 'd') == rule.is_next_day
   claim if rule.is_next_day {
     before_last_word(before_last_word(name)) == name_to_months(root, rule)
@@ -108,7 +110,7 @@ proof fn next_day_reads_back(root: [u8], rule: Rule) {
 }
 
 proof fn names_are_apart(a: [u8], x: Rule, b: [u8], y: Rule) {
-  require name_to_next_day(a, x) == name_to_next_day(b, y)
+  require series_name(a, x) == series_name(b, y)
   claim a == b and x == y
 
   next_day_reads_back(a, x)
@@ -129,7 +131,7 @@ proof fn names_are_apart(a: [u8], x: Rule, b: [u8], y: Rule) {
   window_reads_back(a, x)
   window_reads_back(b, y)
 
-  // What's left is a name as it was before there were such words.
+  // Then the window comes off, which leaves the root, the days and any expiry-only.
   prove x.window == y.window and name_to_days(a, x) == name_to_days(b, y)
   days_are_apart(a, x, b, y)
 }
