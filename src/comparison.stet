@@ -1,10 +1,10 @@
 // Sets two calendars of one root side by side.
 import time { Date }
 import unicode
+import ./amounts
 import ./calendar { Roll, Rule }
 import ./contracts { Market }
-import ./rule_words { describe }
-import ./study
+import ./rule_words { heading }
 
 // A rule, and the contracts that it chooses among.
 pub data Side { rule: Rule, market: read Market }
@@ -24,7 +24,7 @@ fn Side.rolls(self) -> Map<Pair, Roll> {
 pub fn compare(root: Str, side_a: Side, side_b: Side) -> Text {
   rolls_a = side_a.rolls()
   rolls_b = side_b.rolls()
-  places = study.close_places(rolls_a.values() + rolls_b.values())
+  places = amounts.close_places(rolls_a.values() + rolls_b.values())
 
   var rows: List<List<Text>> = [
     ["from", "to", "date A", "reason", "gap", "date B", "reason", "gap", "B - A"],
@@ -40,17 +40,16 @@ pub fn compare(root: Str, side_a: Side, side_b: Side) -> Text {
     rows.push(names + cells(a, places) + cells(b, places) + [shift])
   }
 
-  heading =
-    "A: {root}, rolled {describe(side_a.rule)}\n" + "B: {root}, rolled {describe(side_b.rule)}\n"
-  if rows.size == 1 { return "{heading}Neither has any rolls.\n" }
+  headings = "A: {heading(root, side_a.rule)}B: {heading(root, side_b.rule)}"
+  if rows.size == 1 { return "{headings}Neither has any rolls.\n" }
   grid =
     unicode.format_table(rows, [:left, :left, :left, :left, :right, :left, :left, :right, :right])
-  "{heading}{grid}They differ on {differing} of {(rows.size - 1).with_noun("roll", "rolls")}.\n"
+  "{headings}{grid}They differ on {differing} of {(rows.size - 1).with_noun("roll", "rolls")}.\n"
 }
 
 fn cells(found: Roll?, places: Size) -> List<Text> {
   roll = found else return ["no roll", "-", "-"]
-  ["{roll.date}", roll.reason.name, study.signed(roll.gap(), places)]
+  ["{roll.date}", roll.reason.name, amounts.signed(roll.gap(), places)]
 }
 
 fn days_apart(a: Roll, b: Roll) -> Text {

@@ -53,6 +53,9 @@ pub fn file_stem(root: Str, rule: Rule) -> Text {
   name
 }
 
+// The line that a calendar begins with.
+pub fn heading(root: Str, rule: Rule) -> Text { "{root}, rolled {describe(rule)}\n" }
+
 // The rule as a heading gives it. Its sentence already tells whether volume is ignored.
 pub fn describe(rule: Rule) -> Text {
   deadline = "{rule.days.with_noun("day", "days")} before expiry"

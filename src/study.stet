@@ -4,8 +4,9 @@ part study_proofs
 import csv
 import time
 import unicode
-import ./calendar { Calendar, Roll, Rule }
-import ./contracts { Amount, Market }
+import ./amounts { close_places, fixed, shortest, signed }
+import ./calendar { Calendar, Rule }
+import ./contracts { Market }
 import ./rule_words { describe }
 import ./series { Leg }
 
@@ -114,7 +115,7 @@ pub fn Study.series_csv(self) -> Text {
 pub fn Study.calendar_text(self) -> Text {
   claim result.starts_with("{@root}, rolled {describe(@rule)}\n")
 
-  var text = "{@root}, rolled {describe(@rule)}\n"
+  var text = rule_words.heading(@root, @rule)
   text.add(if @calendar.rolls.is_empty() { "There are no rolls.\n" } else { @roll_table() })
   for note in @notes() { text.add("Note: {note}.\n") }
   text
@@ -167,29 +168,6 @@ fn Study.notes(self) -> List<Text> {
   }
 
   notes
-}
-
-// The fewest decimal places that show every close at these rolls exactly.
-pub fn close_places(rolls: [Roll]) -> Size {
-  rolls.map(roll => max(places_of(roll.old_close), places_of(roll.new_close))).max() else 0
-}
-
-fn shortest(amount: Amount) -> Text { amount.text().without_trailing_zeros() }
-
-fn places_of(amount: Amount) -> Size {
-  text = shortest(amount)
-  text.cut('.').1?.size else 0
-}
-
-// Pads the amount with zeros to at least this many places. It never rounds.
-fn fixed(amount: Amount, places: Size) -> Text {
-  has = places_of(amount)
-  point = if has == 0 and places > 0 { "." } else { "" }
-  "{shortest(amount)}{point}{"0".repeat(max(places - has, 0))}"
-}
-
-pub fn signed(amount: Amount, places: Size) -> Text {
-  "{if amount > 0 { "+" } else { "" }}{fixed(amount, places)}"
 }
 
 // No roll replaces the series of another root or another rule.

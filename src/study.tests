@@ -49,8 +49,3 @@ test "each rule has its own file" {
   expect Study("crude", Rule { ..three_days, uses_volume: false }, crude()).file_name()
     == "crude-3d-expiry-only.csv"
 }
-
-test "an amount that's shown reads back the same" (amount: Amount, places: u8) {
-  expect Amount.read(shortest(amount)) == amount
-  expect Amount.read(signed(amount, places % 9)) == amount
-}
