@@ -2,9 +2,7 @@
 import unicode
 import ./calendar { Rule }
 import ./commands { Command, Request }
-import ./comparison { Side }
-import ./contracts { Market }
-import ./delivery { Months }
+import ./compare_choice
 import ./folders { Folders }
 import ./history { History }
 import ./line_input { LineInput }
@@ -77,9 +75,10 @@ fn Session.obey(edit self, line: Str) -> Bool {
     }
     :compare(numbers) => {
       @history.add(line)
-      page(
-        if numbers is some((first, second)) { @compare(first, second) } else { @compare_latest() }
-      )
+      page(match numbers {
+        some((first, second)) => compare_choice.numbered(@folders, @history, first, second)
+        none => compare_choice.latest(@folders, @history)
+      })
     }
     :history => page(@history.listing())
     :help => print(commands.help_text)
@@ -196,62 +195,4 @@ fn Session.roll(self, request: Request) {
   path = @folders.save_series(result)
   page(result.calendar_text())
   print("Wrote {result.day_count().with_noun("day", "days")} to {path}")
-}
-
-fn Session.compare(self, first: Size, second: Size) -> Text {
-  a = @history.request(first)
-  b = @history.request(second)
-  if a.root != b.root {
-    fail Refusal { message: "{a.root} and {b.root} are different roots" }
-  }
-
-  market = @folders.read_market(a.root, a.rule.months)
-  side_a = Side { rule: a.rule, market }
-  if a.rule.months == b.rule.months {
-    return comparison.compare(a.root, side_a, Side { rule: b.rule, market })
-  }
-
-  other = @folders.read_market(b.root, b.rule.months)
-  comparison.compare(a.root, side_a, Side { rule: b.rule, market: other })
-}
-
-// Compares the latest roll with the last other rule that was tried on its root. The history also
-// has rolls that failed, so a rule that gives no calendar is passed over.
-fn Session.compare_latest(self) -> Text {
-  requests = @history.requests()
-  Request { root, rule: latest } = requests.last()
-    else fail Refusal { message: "there's no roll to compare yet" }
-  latest_market = @folders.read_market(root, latest.months)
-
-  // A long history can have many rules for the same months, whose files are read just once. A
-  // market is none if its files are refused for any reason, since a roll would then fail too.
-  var others = Map<Months?, Market?>()
-  for request in reverse requests {
-    rule = request.rule
-    if request.root != root or rule == latest { continue }
-    if rule.months != latest.months and not others.has(rule.months) {
-      others[rule.months] = @folders.read_market(root, rule.months) catch _ { none }
-    }
-
-    market = if others.get(rule.months) is some(other) {
-      other else continue
-    } else {
-      latest_market
-    }
-
-    if has_calendar(market, rule) {
-      return comparison.compare(
-        root,
-        Side { rule, market },
-        Side { rule: latest, market: latest_market },
-      )
-    }
-  }
-
-  fail Refusal { message: "roll {root} with another rule first" }
-}
-
-fn has_calendar(market: Market, rule: Rule) -> Bool {
-  _ = calendar.plan(market, rule) catch calendar.NoCalendar(_) { return false }
-  true
 }
