@@ -67,16 +67,6 @@ pub fn History.rerun(self, number: Size, rule: Rule?) -> Request {
   Request { ..earlier, rule: rule else earlier.rule }
 }
 
-// Returns the roll that a typed line asks for, in full or by its number.
-pub fn History.request_in(self, line: Str) -> Request? {
-  command = commands.parse(line) catch Refusal(_) { return none }
-  match command {
-    :roll(request) => request
-    :rerun(number, rule) => @rerun(number, rule) catch Refusal(_) { none }
-    else => none
-  }
-}
-
 // Returns the roll commands, oldest first.
 pub fn History.requests(self) -> List<Request> {
   @entries.filter_map(line => commands.as_request(line))

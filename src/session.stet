@@ -19,9 +19,15 @@ pub type Session { folders: Folders, history: History, input: LineInput }
 // The analyst pressed Ctrl-C at a question.
 data Canceled {}
 
-// A command with nothing left to ask or look up. However a roll was reached, the history gets it in
-// full, so that it can be recalled and given another rule.
-type Action = roll(Request) | compare(numbers: (Size, Size)?) | history | help | quit
+// What a line comes to, once there's nothing left to ask or look up.
+type Action =
+  | roll(Request)
+  | compare(numbers: (Size, Size)?)
+  | history
+  | help
+  | quit
+  | cancel
+  | refuse(message: Text)
 
 pub fn Session.new(take folders: Folders) -> Session {
   Session { history: History.load(folders.data), folders, input: LineInput() }
@@ -41,7 +47,6 @@ pub fn Session.run(edit self) -> Bool {
 
     if line.is_blank() { continue }
     goes_on = @obey(line.trim()) catch e {
-      if e is Canceled(_) { continue }
       print_error("{e}")
       has_failed = true
       continue
@@ -57,43 +62,50 @@ pub fn Session.run(edit self) -> Bool {
 fn Session.obey(edit self, line: Str) -> Bool {
   // The only roll is the one that this line's command comes to.
   claim before Session.roll(_, request) {
-    any Session.complete(_, command) returned action {
-      command == commands.parse(line) and action == :roll(request)
+    any Session.complete(_, command, _) returned completed {
+      command == commands.parse(line) and completed == :roll(request)
     }
   }
 
-  command = @complete(commands.parse(line)) catch e {
-    // The analyst may want to recall it and mend it.
-    @history.add(@history.request_in(line)?.line() else line)
-    fail e
+  var named: Request? = none
+  action: Action = @complete(commands.parse(line), edit named) catch e {
+    if e is Canceled(_) { :cancel } else { :refuse("{e}") }
   }
 
-  match command {
-    :roll(request) => {
-      @history.add(request.line())
-      @roll(request)
-    }
-    :compare(numbers) => {
-      @history.add(line)
-      page(match numbers {
-        some((first, second)) => compare_choice.numbered(@folders, @history, first, second)
-        none => compare_choice.latest(@folders, @history)
-      })
-    }
+  if history_entry(line, named, action) is some(entry) { @history.add(entry) }
+  match action {
+    :roll(request) => @roll(request)
+    :compare(none) => page(compare_choice.latest(@folders, @history))
+    :compare(some((first, second))) =>
+      page(compare_choice.numbered(@folders, @history, first, second))
     :history => page(@history.listing())
     :help => print(commands.help_text)
     :quit => return false
+    :cancel => {}
+    :refuse(message) => fail Refusal { message }
   }
 
   true
 }
 
-// Asks for whatever the command leaves open.
-fn Session.complete(edit self, command: Command) -> Action {
+// However a roll was reached, the history gets it in full, so that it can be recalled and given
+// another rule. A line that came to nothing is kept too, since the analyst may want to mend it.
+fn history_entry(line: Str, named: Request?, action: Action) -> Text? {
+  match action {
+    :roll(request) => request.line()
+    :compare(_) => line
+    :cancel | :refuse(_) => named?.line() else line
+    :history | :help | :quit => none
+  }
+}
+
+// Asks for whatever the command leaves open. `named` is set to the roll that a `roll` or a `rerun`
+// names, so that the caller has it even if its root is never settled.
+fn Session.complete(edit self, command: Command, edit named: Request?) -> Action {
   // A piped roll or rerun is of just the root that it names.
   claim if succeeds and not old @input.is_terminal {
     match command {
-      :roll(named) => result == :roll(named)
+      :roll(typed) => result == :roll(typed)
       :rerun(number, _) =>
         result is :roll(request) and request.root == (old @history).request(number).root
       else => true
@@ -110,9 +122,13 @@ fn Session.complete(edit self, command: Command) -> Action {
       root = @pick_root(letters)
       :roll(Request { root, rule: @choose_rule() })
     }
-    :roll(request) => :roll(Request { ..request, root: @settle_root(request.root) })
+    :roll(request) => {
+      named = request
+      :roll(Request { ..request, root: @settle_root(request.root) })
+    }
     :rerun(number, rule) => {
       request = @history.rerun(number, rule)
+      named = request
       :roll(Request { ..request, root: @settle_root(request.root) })
     }
     :compare(numbers) => :compare(numbers)
