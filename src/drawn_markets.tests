@@ -2,7 +2,8 @@
 // to text here, so that no test of them relies on the program's decimals.
 import random
 import ./calendar { Rule }
-import ./contract_files
+import ./contract_names
+import ./contract_rows
 import ./contracts { Market }
 import ./delivery { Months }
 import ./samples { day }
@@ -126,10 +127,10 @@ pub fn File.text(self) -> Text {
 
 // Has the program choose among the files and read them, latest expiry first.
 pub fn read_market(files: [File], months: Months?) -> Market {
-  names = files.reversed().filter_map(file => contract_files.parse_name("{file.name}.csv"))
-  Market(contract_files.choose(names, "c", months).map(name => {
+  names = files.reversed().filter_map(file => contract_names.parse_name("{file.name}.csv"))
+  Market(contract_names.choose(names, "c", months).map(name => {
     file = files.first_where(drawn => drawn.name == name.contract) else panic("it was drawn")
-    contract_files.parse_contract(name.contract, file.text())
+    contract_rows.parse_contract(name.contract, file.text())
   }))
 }
 

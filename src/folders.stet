@@ -1,6 +1,7 @@
 // The analyst's folder of contract files, and the folder that series are written to.
 import io
-import ./contract_files
+import ./contract_names
+import ./contract_rows
 import ./contracts { Contract, Market }
 import ./delivery { Months }
 import ./links
@@ -14,7 +15,7 @@ pub data Folders { data: Path, out: Path }
 pub fn Folders.roots(self) -> Map<Text, Int> {
   var roots = Map<Text, Int>()
   for file in io.list_names(@data) {
-    if contract_files.parse_name(file) is some(name) { roots.increment(name.root) }
+    if contract_names.parse_name(file) is some(name) { roots.increment(name.root) }
   }
 
   roots
@@ -23,25 +24,25 @@ pub fn Folders.roots(self) -> Map<Text, Int> {
 // Returns the CSV files whose names give no root.
 pub fn Folders.misnamed_files(self) -> List<Text> {
   io.list_names(@data)
-    .filter(file => contract_files.is_csv(file) and contract_files.parse_name(file) is none)
+    .filter(file => contract_names.is_csv(file) and contract_names.parse_name(file) is none)
 }
 
 // Files of other months aren't opened, so a broken one stops nothing.
 pub fn Folders.read_market(self, root: Str, months: Months?) -> Market {
   claim never uses files except [io.list_names, io.read_text]
   claim before io.read_text(path, _) {
-    any contract_files.choose(_, for_root, for_months) returned chosen {
+    any contract_names.choose(_, for_root, for_months) returned chosen {
       for_root == root
         and for_months == months
         and any name in chosen { path == file_in(@data, name.file) }
     }
   }
 
-  names = io.list_names(@data).filter_map(file => contract_files.parse_name(file))
+  names = io.list_names(@data).filter_map(file => contract_names.parse_name(file))
   var found = List<Contract>()
-  for name in contract_files.choose(names, root, months) {
+  for name in contract_names.choose(names, root, months) {
     text = io.read_text(file_in(@data, name.file))
-    contract = contract_files.parse_contract(name.contract, text) catch e {
+    contract = contract_rows.parse_contract(name.contract, text) catch e {
       fail Refusal { message: "{name.file}: {e}" }
     }
 

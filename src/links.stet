@@ -3,7 +3,8 @@ import file_details
 import file_trees
 import io
 import system
-import ./contract_files
+import ./contract_names
+import ./contract_rows
 import ./refusal { Refusal }
 
 // Fails if writing `path` would, or might, change a contract of any root or month in `folder`.
@@ -22,7 +23,7 @@ pub fn spare_contracts(folder: Path, path: Path) {
   }
 
   // It could get there by way of another link, which can't be seen from here.
-  if unfollowed is some(file) and io.exists(path) and contract_files.has_header(io.read(path)) {
+  if unfollowed is some(file) and io.exists(path) and contract_rows.has_header(io.read(path)) {
     fail in_the_way(file, "may be", path)
   }
 }
@@ -41,7 +42,7 @@ fn linked_contracts(folder: Path) -> List<Text> {
   })
 
   names.filter(name => {
-    contract_files.parse_name(name) is not none
+    contract_names.parse_name(name) is not none
       and io.stat_no_follow("{folder}/{name}")?.kind == :link
   })
 }

@@ -1,8 +1,5 @@
-// What a contract's file is called, and what it holds.
-import csv
-import time { Date }
+// Reads the names of contracts' files, and chooses those of one root.
 import unicode
-import ./contracts { Bar, BadContract, Contract, Price, Volume }
 import ./delivery { Months, month_codes }
 
 // `month` is a capital letter, or none if the name gives no month. `symbol` is a market that's
@@ -133,57 +130,4 @@ pub fn choose(names: [FileName], root: Str, months: Months?) -> List<FileName> {
   chosen = of_root.filter(name => name.month is some(month) and letters.has(month))
   if chosen.is_empty() { fail NoFiles.in_months(root, letters) }
   chosen
-}
-
-data Row {
-  date: Date,
-  open: Price,
-  high: Price,
-  low: Price,
-  close: Price,
-  volume: Volume,
-  expiry: Date,
-}
-
-Row is csv.Csv
-
-// Returns true if the file begins as a contract's does. A series has no column for the expiry.
-pub fn has_header(contents: [u8]) -> Bool {
-  text = contents.utf8_lossy()
-  (header, _) = text.trim_prefix("\u{feff}").trim_start().cut('\n')
-  header.lower_ascii().split(',').any(column => column.trim().trim_chars("\"") == "expiry")
-}
-
-pub data ExpiryChanges { line: Int }
-
-ExpiryChanges is Shown {
-  fn text(self) -> Text { "expiry: differs from the first row's, on line {@line}" }
-}
-
-pub fn parse_contract(name: Str, text: Str) -> Contract {
-  claim if succeeds { result.name == name }
-
-  // A row of zeros never becomes a day's prices.
-  claim if succeeds {
-    every bar in result.bars {
-      bar.open != 0 or bar.high != 0 or bar.low != 0 or bar.close != 0 or bar.volume != 0
-    }
-  }
-
-  var reader = csv.named_reader(text, ',')
-  reader.rename_columns(column => column.trim().lower_ascii())
-
-  var bars = List<Bar>(), first_expiry: Date? = none
-  while reader.next() {
-    Row { date, open, high, low, close, volume, expiry } =
-      reader.decode<Row>(csv.RecordOptions { trim_cells: true })
-
-    // Some vendors write a row of zeros for a day with no trades. Not even its expiry counts.
-    if open == 0 and high == 0 and low == 0 and close == 0 and volume == 0 { continue }
-    if first_expiry is none { first_expiry = expiry }
-    if first_expiry != expiry { fail ExpiryChanges { line: reader.line } }
-    bars.push(Bar { date, open, high, low, close, volume })
-  }
-
-  Contract(name, first_expiry else fail BadContract.no_rows, bars)
 }
