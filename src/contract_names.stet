@@ -1,6 +1,6 @@
 // Reads the names of contracts' files, and chooses those of one root.
 import unicode
-import ./delivery { Months, month_codes }
+import ./delivery { Months, month_of }
 
 // `month` is a capital letter, or none if the name gives no month. `symbol` is a market that's
 // named after the root, as CL is in CME_CLH2026.csv.
@@ -26,19 +26,31 @@ pub fn parse_name(file_name: Str) -> FileName? {
   (before, after) = contract.cut_last('_')
   root = if after is none { try before_month(contract) } else { before }
   if root.is_blank() { return none }
-  month = delivery.month_in(after else contract.trim_prefix(root))
+  month = month_in(after else contract.trim_prefix(root))
   symbol = if after is some(ending) { symbol_in(ending) } else { none }
   FileName { file: file_name, root: root.trim(), contract, month, symbol }
 }
 
-// Returns what comes before a closing month's letter and year.
+// Finds where a root or a symbol ends, when only a month's letter and a year mark the place, as in
+// CLH26. A wrong guess would cut a market's name short and could join two markets, so this is
+// stricter than `month_in`: the letter has to come first, and the digits have to be a likely year.
 fn before_month(code: Str) -> Str? {
   month_at = try code.bytes.find_last_where(byte => not digits.has(byte))
-  if is_year(code.bytes[month_at + 1..]) and month_codes.has(code[month_at].upper_ascii()) {
+  if is_year(code.bytes[month_at + 1..]) and month_of(code[month_at]) is not none {
     code[..month_at]
   } else {
     none
   }
+}
+
+// Reads the month in all that follows a root, such as H26 or 2026h. The root's end is known by now,
+// so any digits will do, on either side. With digits on both, as in 2026Q1 or 2026M03, the letter
+// is unlikely to be a month.
+fn month_in(ending: Str) -> u8? {
+  [letter] = ending.bytes.filter(byte => not byte.is_digit()) else return none
+  has_digits_on_one_side =
+    ending.size > 1 and (ending[0] == letter or ending[ending.size - 1] == letter)
+  if has_digits_on_one_side { month_of(letter) } else { none }
 }
 
 // Reads what follows a name's last _. JUN26 is June, and not the market JU in July.

@@ -1,4 +1,5 @@
 import random
+import ./delivery { month_codes }
 
 fn root(file_name: Str) -> Text? { parse_name(file_name)?.root }
 
@@ -15,6 +16,10 @@ expect root(each("_H26.csv", "._crude_H26.csv", "crude_H26.txt", "crude_H26", ""
 
 expect parse_name(each("CLH26.csv", "CL h6.csv", "Z26_h26.csv", "a_M_2026h.CSV"))?.month == 'H'
 expect parse_name(each("CLH26_.csv", "H26_202603.csv", "crude_march.csv"))?.month is none
+
+expect month_in(each("H26", "h6", "2026h", "H2026", "26H")) == 'H'
+expect month_in(each("", "H", "26", "202603", "A26", "HM26", "H 26", "2026-H", "é26")) is none
+expect month_in(each("2026Q1", "2026M03")) is none
 
 test "a name gives its own market's root or none, and never one that another could share" (
   letters: [u8; 3],
