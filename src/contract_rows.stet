@@ -15,8 +15,8 @@ data Row {
 
 Row is csv.Csv
 
-// Returns true if the file begins as a contract's does. A series has no column for the expiry.
-pub fn has_header(contents: [u8]) -> Bool {
+// A contract's file has this column, and neither a series nor the history does.
+pub fn has_expiry_column(contents: [u8]) -> Bool {
   text = contents.utf8_lossy()
   (header, _) = text.trim_prefix("\u{feff}").trim_start().cut('\n')
   header.lower_ascii().split(',').any(column => column.trim().trim_chars("\"") == "expiry")

@@ -74,8 +74,8 @@ test "a damaged file never crashes the reader" (at: u8, new_byte: u8?) {
 }
 
 test "a contract's header is told from a series' or a history's first line" {
-  expect has_header(each(header, "\u{feff}Expiry, Date\r\n", "\n\"date\",\"expiry\"\r\n"))
-  expect not has_header(
+  expect has_expiry_column(each(header, "\u{feff}Expiry, Date\r\n", "\n\"date\",\"expiry\"\r\n"))
+  expect not has_expiry_column(
     each("", "date,contract\n2026-01-01,expiry\n", "roll crude 5 expiry-only\n")
   )
 }

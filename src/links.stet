@@ -5,27 +5,46 @@ import io
 import system
 import ./contract_names
 import ./contract_rows
-import ./refusal { Refusal }
+
+// A contract's link that surely leads to `path`, or that can't be followed and might.
+pub type InTheWay = surely(link: Text, path: Path) | perhaps(link: Text, path: Path)
+
+InTheWay is Shown {
+  fn text(self) -> Text {
+    finding = match self {
+      :surely(link, path) => "{link} is a link to {path}"
+      :perhaps(link, path) => "{link} may be a link to {path}"
+    }
+
+    "{finding}, and a contract is never changed"
+  }
+}
 
 // Fails if writing `path` would, or might, change a contract of any root or month in `folder`.
 pub fn spare_contracts(folder: Path, path: Path) {
-  name = last_name(path.display())
   var unfollowed: Text? = none
   for link in linked_contracts(folder) {
     stored = system.decode_file_name(file_details.link_target("{folder}/{link}"))
     if follow(folder, link, stored) is some(end) {
-      if io.is_same_file(end, path) { fail in_the_way(link, "is", path) }
-    } else if last_name(stored) == name {
-      fail in_the_way(link, "may be", path)
-    } else {
-      unfollowed = link
+      if io.is_same_file(end, path) { fail InTheWay.surely(link, path) }
+      continue
     }
+
+    if ends_in_name_of(stored, path) { fail InTheWay.perhaps(link, path) }
+    unfollowed = link
   }
 
-  // It could get there by way of another link, which can't be seen from here.
-  if unfollowed is some(file) and io.exists(path) and contract_rows.has_header(io.read(path)) {
-    fail in_the_way(file, "may be", path)
-  }
+  if unfollowed is some(link) and holds_a_contract(path) { fail InTheWay.perhaps(link, path) }
+}
+
+// The first guess at a link that can't be followed is that it leads to the file that it names.
+fn ends_in_name_of(stored: Str, path: Path) -> Bool {
+  last_name(stored) == last_name(path.display())
+}
+
+// The second is that it gets there by way of another link, if what's there looks like a contract.
+fn holds_a_contract(path: Path) -> Bool {
+  io.exists(path) and contract_rows.has_expiry_column(io.read(path))
 }
 
 // On most disks a walk tells links from files without looking each one up, as `io.list` would.
@@ -56,8 +75,4 @@ fn follow(folder: Path, link: Str, stored: Str) -> Path? {
   if stored.starts_with("../") { return none }
   if stored.starts_with("/") and not stored.starts_with("{io.real_path(folder)}/") { return none }
   file_details.resolve_inside(folder, link, :follow) catch _ { none }
-}
-
-fn in_the_way(file: Str, verb: Str, path: Path) -> Refusal {
-  Refusal { message: "{file} {verb} a link to {path}, and a contract is never changed" }
 }
