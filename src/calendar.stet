@@ -84,10 +84,14 @@ fn find_roll(market: Market, rule: Rule, from: Size, since: Date, data_end: Date
 
   held = market.contracts[from]
   next = market.contracts[from + 1]
-  var latest: Roll? = none, run = 0, overtaken_on: Date? = none
+
+  // If volume calls for no roll, the deadline falls back on the last day so far that allows one.
+  var fallback: Roll? = none
+  var run = 0  // The next contract's volume has been higher on this many days running.
+  var overtaken_on: Date? = none  // With next-day, the crossover that's waiting for its roll.
   for at, bar in held.bars {
     invariant run >= 0 and if rule.confirm > 1 { run == run_after(held, next, rule, at) }
-    invariant if latest is some(roll) {
+    invariant if fallback is some(roll) {
       roll.from == from
         and roll.reason is :deadline
         and since <= roll.date
@@ -98,7 +102,7 @@ fn find_roll(market: Market, rule: Rule, from: Size, since: Date, data_end: Date
       every theirs in next.bars {
         if is_chance(held, rule, since, held.bars[i], theirs) {
           not is_called_for(held, next, rule, since, i)
-            and latest is some(roll)
+            and fallback is some(roll)
             and held.bars[i].date <= roll.date
         }
       }
@@ -119,25 +123,27 @@ fn find_roll(market: Market, rule: Rule, from: Size, since: Date, data_end: Date
     proof run_is_in_window(held, next, rule, at)
     run = if rule.counts_volume(held, bar.date) and other.volume > bar.volume { run + 1 } else { 0 }
     if not is_possible { continue }
-    is_overtaken = run >= rule.confirm
-    is_by_volume = if rule.is_next_day { overtaken_on is not none } else { is_overtaken }
     roll = Roll {
       date: bar.date,
       from,
       to: from + 1,
       old_close: bar.close,
       new_close: other.close,
-      reason: if is_by_volume { :volume } else { :deadline },
+      reason: :volume,
     }
 
-    if is_by_volume { return :rolled(roll) }
-    latest = roll
-    if is_overtaken { overtaken_on = bar.date }
+    if overtaken_on is not none { return :rolled(roll) }
+    if run >= rule.confirm {
+      if not rule.is_next_day { return :rolled(roll) }
+      overtaken_on = bar.date
+    }
+
+    fallback = Roll { ..roll, reason: :deadline }
   }
 
   // The deadline doesn't wait for the day after a crossover.
   if not rule.is_due(held, data_end) { return :still_held(overtaken_on) }
-  :rolled(latest else fail NoCalendar.no_shared_day(held.name, next.name))
+  :rolled(fallback else fail NoCalendar.no_shared_day(held.name, next.name))
 }
 
 pub fn plan(market: Market, rule: Rule) -> Calendar {
