@@ -152,7 +152,7 @@ text. Reading the files and writing that text are only tested. The proofs don't 
 never crashes, or cover what your pager does.
 
 ### The finer points
-These are proved about the day of a roll:
+These are proved about the calendar:
 - A volume roll is on the first day that the rule's window and confirmation allow, or with `next-day` on
   the next day that both contracts have. If there's no such day by the deadline, the roll is on the last
   day by the deadline that both have.
@@ -163,12 +163,13 @@ These are proved about the day of a roll:
   a crossover.
 - Whether a day is a crossover depends on no later day's rows. With `next-day`, changing the volumes of
   a roll's own day or of later ones changes neither the roll nor its reason.
-- The calendar's notes rest on the right facts. A crossover that's waiting for its next day is always
-  found, with its date, and none is made up. The days that are counted as left out are just those, after
-  the series' first, that some contract has and the series doesn't.
+- With `next-day`, a crossover that's still waiting for its roll is always found, with the right date,
+  and none is made up.
+- The days that are counted as left out are just those, after the series' first, that some contract has
+  and the series doesn't.
 
-It's proved that once a root's files are read, it's refused in these cases and in no others, unless its
-series can't be saved. NOTES.md says what else makes a file unusable.
+Choosing a root's files can fail, as described below, and so can reading and saving them, as NOTES.md
+describes. It's proved that apart from that, a root is refused in these cases and in no others:
 - A contract has no rows, a date twice or a row after its expiry, or two contracts expire together.
 - No calendar keeps the rule. If one does, it's the only one, and it's the one that's made.
 - An adjusted price would be beyond 10 billion either way.
